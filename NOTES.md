@@ -1,0 +1,21 @@
+# Notes
+
+## Open questions
+- **Is beating accurate navigation enough to name a habit?** SPEC.md makes it necessary, and no
+  more. Someone who only guesses would often pass that test, so a habit also has to predict at least
+  4 of the 10 answers.
+- **How near a boundary is "near"?** Here home has to lie within a slope of 1 in 4 (about 14°) of a
+  key's direction, which leaves over 8° to the boundary, and at least 2 strides that way.
+- **How strong is each habit?** One walker stands for each. They feel two thirds of every turn,
+  remember only the last two legs, or mirror every turn. The lab may have better figures.
+
+## Rules that must always hold
+1. The answer that's marked right is where home really is, from the way I'm facing at the end.
+2. I'm never asked about a walk that ends at home, or where two keys would both be fair.
+3. I'm only told that I have a habit if it predicts more of my answers than accurate navigation
+   does.
+4. Every walk helps to tell the habits apart, so if I always make one mistake, that's the one I'm
+   told about.
+5. I see no map of a walk before I've answered it, and only a key that I press when I'm asked
+   counts as my answer.
+6. The route that I "seemed to imagine" has home where I pointed.
