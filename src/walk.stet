@@ -1,0 +1,15 @@
+// A walk as the player is shown it: strides and turns, starting from home.
+
+pub const max_strides = 6
+pub const max_legs = 4
+
+pub type Strides = Int where 1 <= it <= max_strides
+
+// Eighths of a full turn. Positive is to the right.
+pub type Turn = Int where -3 <= it <= 3
+
+// A turn on the spot, and then some strides straight ahead.
+pub data Leg { turn: Turn, strides: Strides }
+
+// The first leg's turn is 0, since turning at home makes no difference to the way back.
+pub type Walk = List<Leg> where 1 <= it.size <= max_legs
