@@ -1,9 +1,6 @@
 import math { pi }
+import ./helpers { walk_of }
 import ./walk
-
-fn walk_of(legs: [(walk.Turn, walk.Strides)]) -> Walk {
-  legs.map(((turn, strides)) => Leg { turn, strides })
-}
 
 test "home is found from the way the walker ends up facing" {
   expect direction_after(walk_of([(0, 3)])) == :behind
