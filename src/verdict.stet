@@ -1,0 +1,59 @@
+// Compares a player's answers with the imaginary walkers', and says which habits to name.
+import ./direction { Direction }
+import ./walkers { Question, Walker }
+
+pub const rounds_per_game = 10
+
+// Someone who only guesses matches a given walker this often in under 3% of games.
+pub const min_matches = 4
+
+pub data Round { question: Question, pointed: Direction }
+
+pub fn Round.is_predicted_by(self, walker: Walker) -> Bool {
+  @question.answer_of(walker) == @pointed
+}
+
+// How many of the player's answers this walker would have given too.
+pub fn matches(rounds: [Round], walker: Walker) -> Size {
+  rounds.count(round => round.is_predicted_by(walker))
+}
+
+// Several habits are named if they tie for the best fit.
+fn is_named(rounds: [Round], habit: Walker) -> Bool {
+  score = matches(rounds, habit)
+  score > matches(rounds, :accurate)
+    and score >= min_matches
+    and Walker.all.all(other => matches(rounds, other) <= score)
+}
+
+pub type Verdict = habits(List<Walker>) | accurate | no_pattern
+
+pub fn judge(rounds: [Round]) -> Verdict {
+  // A habit is named only when it predicts more answers than accurate navigation does.
+  claim if result is :habits(named) {
+    every habit in named {
+      rounds.count(round => round.pointed == round.question.answer_of(habit))
+        > rounds.count(round => round.pointed == round.question.right_answer)
+    }
+  }
+
+  // Nobody who gets every answer right is told that they have a habit.
+  claim if every round in rounds { round.pointed == round.question.right_answer } {
+    result is not :habits(_)
+  }
+
+  // A habit that predicts enough answers, and more than any other walker, is the only one named.
+  claim every habit in Walker.all {
+    if habit != :accurate and stands_out(rounds, habit) { result == :habits([habit]) }
+  }
+
+  named = Walker.all.filter(walker => is_named(rounds, walker))
+  if not named.is_empty() { return :habits(named) }
+  if matches(rounds, :accurate) >= min_matches { :accurate } else { :no_pattern }
+}
+
+spec fn stands_out(rounds: [Round], habit: Walker) -> Bool {
+  matches(rounds, habit) >= 4 and every other in Walker.all {
+    other == habit or matches(rounds, other) < matches(rounds, habit)
+  }
+}
