@@ -16,4 +16,11 @@ pub fn Direction.eighths(self) -> Int { Int(self) }
 
 pub fn Direction.degrees(self) -> F64 { 45.0 * F64(@eighths()) }
 
+// How many keys apart two answers are, the short way round.
+pub fn Direction.steps_to(self, other: Direction) -> Int {
+  steps = (@eighths() - other.eighths()).abs()
+  min(steps, 8 - steps)
+}
+
 expect Direction.ahead.eighths() == 0 and Direction.left.eighths() == 6
+expect Direction.ahead_left.steps_to(:ahead_right) == 2 and Direction.left.steps_to(:right) == 4

@@ -1,0 +1,138 @@
+// Picks the next walk: one whose answer should say the most about which walker the player is like.
+import arrays
+import random { Rng }
+import ./direction { Direction }
+import ./verdict { Round, matches, min_matches }
+import ./walk { Leg, Turn, Walk, max_strides }
+import ./walkers { Question, Walker }
+
+// The first walks have three legs, and the rest have four.
+const short_rounds = 6
+
+// The best of this many walks is asked. With far more, every game would get much the same ones.
+const shortlist_size = 60
+
+const turns: List<Turn> = [-3, -2, -1, 1, 2, 3]
+
+pub fn next_question(played: [Round], edit rng: Rng) -> Question {
+  // The two walkers who fit best so far disagree about it, and so do all but one pair of the four.
+  claim result.answer_of(leaders(played).0) != result.answer_of(leaders(played).1)
+  claim at_most_one_pair_agrees(result)
+
+  // No walk is asked twice.
+  claim every round in played { round.question.walk != result.walk }
+
+  beliefs = Walker.all.map(walker => belief(played, walker))
+  var best = draw_question(played, edit rng)
+  for _ in 1..shortlist_size {
+    rival = draw_question(played, edit rng)
+    if merit(rival, played, beliefs) > merit(best, played, beliefs) { best = rival }
+  }
+
+  best
+}
+
+// Each length has more walks that split all four walkers than a game has rounds, so one always
+// fits.
+fn draw_question(played: [Round], edit rng: Rng) -> Question {
+  leg_count = if played.size < short_rounds { 3 } else { 4 }
+  (first, second) = leaders(played)
+  loop {
+    walk = random_walk(leg_count, edit rng)
+    if not is_gentle(walk) { continue }
+    question = Question.of(walk) else continue
+    if question.answer_of(first) != question.answer_of(second)
+        and splits_three_ways(question)
+        and played.all(round => round.question.walk != question.walk) {
+      return question
+    }
+  }
+}
+
+fn random_walk(leg_count: Size, edit rng: Rng) -> Walk {
+  var legs = List<Leg>()
+  for at in 0..leg_count {
+    turn = if at == 0 { 0 } else { turns[rng.below(turns.size)] }
+    legs.push(Leg { turn, strides: rng.between(1, max_strides) })
+  }
+
+  legs
+}
+
+// Several sharp turns make a tangle, in which a small slip looks like a different habit.
+fn is_gentle(walk: Walk) -> Bool { walk.count(leg => leg.turn.abs() == 3) <= 1 }
+
+// The two walkers who have predicted the most answers.
+fn leaders(played: [Round]) -> (Walker, Walker) {
+  ranked = Walker.all.sorted_by(walker => -matches(played, walker))
+  (ranked[0], ranked[1])
+}
+
+fn splits_three_ways(question: Question) -> Bool {
+  claim result == at_most_one_pair_agrees(question)
+
+  [a, b, c, d] = arrays.map(Walker.all, walker => question.answer_of(walker))
+  [a == b, a == c, a == d, b == c, b == d, c == d].count(agrees => agrees) <= 1
+}
+
+spec fn at_most_one_pair_agrees(question: Question) -> Bool {
+  agreements(question, :accurate, :underturning)
+      + agreements(question, :accurate, :forgetful)
+      + agreements(question, :accurate, :mirrored)
+      + agreements(question, :underturning, :forgetful)
+      + agreements(question, :underturning, :mirrored)
+      + agreements(question, :forgetful, :mirrored)
+    <= 1
+}
+
+spec fn agreements(question: Question, a: Walker, b: Walker) -> Int {
+  if question.answer_of(a) == question.answer_of(b) { 1 } else { 0 }
+}
+
+// Higher is better. Variety comes first, because if one walker kept giving the same answer, a
+// player who leaned on that key would seem to share their habit.
+fn merit(question: Question, played: [Round], beliefs: [F64]) -> (Int, F64) {
+  repeats = Walker.all.map(walker => played.count(round => {
+    round.question.answer_of(walker) == question.answer_of(walker)
+  }))
+
+  overused = repeats.count(times => times + 1 >= min_matches)
+  (-overused, information(question, beliefs) / F64(1 + repeats.sum()))
+}
+
+// The chance that a person who means one answer gives another that's this many keys from it.
+table chance_of_slip(steps: Int) -> F64 {
+  0    => 0.55
+  1    => 0.15
+  else => 0.03
+}
+
+fn chance_of_answer(question: Question, walker: Walker, pointed: Direction) -> F64 {
+  chance_of_slip(question.answer_of(walker).steps_to(pointed))
+}
+
+// The probability that the player is like this walker, given their answers so far.
+fn belief(played: [Round], walker: Walker) -> F64 {
+  likelihood(played, walker) / Walker.all.sum(other => likelihood(played, other))
+}
+
+fn likelihood(played: [Round], walker: Walker) -> F64 {
+  var product = 1.0
+  for round in played {
+    product *= chance_of_answer(round.question, walker, round.pointed)
+  }
+
+  product
+}
+
+// The mutual information between the player's answer and which walker they're like.
+fn information(question: Question, beliefs: [F64]) -> F64 {
+  Direction.all.sum(pointed => {
+    chances = Walker.all.map(walker => chance_of_answer(question, walker, pointed))
+    overall = Walker.all.sum(walker => beliefs[Int(walker)] * chances[Int(walker)])
+    Walker.all.sum(walker => {
+      chance = chances[Int(walker)]
+      beliefs[Int(walker)] * chance * (chance / overall).ln()
+    })
+  })
+}

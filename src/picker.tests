@@ -1,0 +1,103 @@
+import random
+import ./helpers { telling_question }
+import ./route { FeltLeg, Route }
+import ./verdict { Verdict, judge, rounds_per_game }
+
+fn play(seed: Int, answer: fn(Question) -> Direction) -> List<Round> {
+  var rng = random.new(seed), played = List<Round>()
+  for _ in 0..rounds_per_game {
+    question = next_question(played, edit rng)
+    played.push(Round { question, pointed: answer(question) })
+  }
+
+  played
+}
+
+fn verdict_of(walker: Walker) -> Verdict {
+  if walker == :accurate { :accurate } else { :habits([walker]) }
+}
+
+// How many of 40 games end with a verdict that passes this test.
+fn games_where(answer: fn(Question) -> Direction, passes: fn(Verdict) -> Bool) -> Int {
+  var count = 0
+  for seed in 0..40 {
+    if passes(judge(play(seed, answer))) { count += 1 }
+  }
+
+  count
+}
+
+// A person who feels each turn at this share of its size, and misjudges every turn and leg a
+// little.
+fn unsteady_answer(question: Question, share: F64, edit rng: Rng) -> Direction {
+  var legs = List<FeltLeg>()
+  for leg in question.walk {
+    degrees = 45.0 * F64(leg.turn) * share + 12.0 * rng.normal()
+    legs.push(FeltLeg { degrees, strides: F64(leg.strides) * (1.0 + 0.15 * rng.normal()) })
+  }
+
+  eighths = (Route.of(legs).home().degrees() / 45.0).round().to_int() else panic("not a number")
+  Direction.all[eighths.floor_mod(8)]
+}
+
+test "a player who always answers as one walker does is told so" (seed: Int, walker: Walker) {
+  expect judge(play(seed, question => question.answer_of(walker))) == verdict_of(walker)
+}
+
+test "an unsteady player's habit is still found in most games" {
+  (share, walker) = each(
+    (1.0, Walker.accurate),
+    (0.55, Walker.underturning),
+    (0.7, Walker.underturning),
+    (-1.0, Walker.mirrored),
+  )
+  var rng = random.new(1)
+  found = games_where(
+    question => unsteady_answer(question, share, edit rng),
+    verdict => verdict == verdict_of(walker),
+  )
+  expect found >= 34
+}
+
+test "leaning on one key doesn't look like a habit" {
+  key = each(Direction.all)
+  expect games_where(_ => key, verdict => verdict != :no_pattern) == 0
+}
+
+test "guessing seldom looks like a habit" {
+  var rng = random.new(1)
+  expect games_where(_ => Direction.all[rng.below(8)], verdict => verdict is :habits(_)) <= 6
+}
+
+test "walks grow from three legs to four" {
+  played = play(1, question => question.right_answer)
+  expect played.map(round => round.question.walk.size) == [3, 3, 3, 3, 3, 3, 4, 4, 4, 4]
+}
+
+test "the next walk depends on the answers so far" {
+  accurate = play(1, question => question.right_answer)
+  forgetful = play(1, question => question.answer_of(:forgetful))
+  expect accurate[0].question == forgetful[0].question
+  expect accurate.map(round => round.question) != forgetful.map(round => round.question)
+}
+
+test "a walk is worth more if it separates the walkers who are still in the running" {
+  // The accurate and forgetful walkers are two keys apart, and the mirrored one is opposite.
+  question = telling_question()
+  expect information(question, [1.0, 0.0, 0.0, 0.0]) == 0.0
+  expect information(question, [0.5, 0.5, 0.0, 0.0]) < information(question, [0.5, 0.0, 0.5, 0.0])
+  expect information(question, [0.5, 0.0, 0.5, 0.0]) < information(question, [0.5, 0.0, 0.0, 0.5])
+}
+
+test "there are always walks left that split all four walkers" {
+  leg_count = each(3, 4)
+  var rng = random.new(1), found = List<Walk>()
+  for _ in 0..10_000 {
+    walk = random_walk(leg_count, edit rng)
+    question = Question.of(walk) else continue
+    answers = Set.of(Walker.all.map(walker => question.answer_of(walker)))
+    if is_gentle(walk) and answers.size == 4 { _ = found.push_unique(walk) }
+  }
+
+  expect found.size > rounds_per_game
+}
