@@ -3,7 +3,7 @@ import ./helpers { walk_of }
 import ./walk
 
 test "home is found from the way the walker ends up facing" {
-  expect direction_after(walk_of([(0, 3)])) == :behind
+  expect direction_after(walk_of([(0, 1), (0, 2)])) == :behind
   expect direction_after(walk_of([(0, 3), (2, 3)])) == :behind_right
   expect direction_after(walk_of([(0, 3), (-2, 3)])) == :behind_left
   expect direction_after(walk_of([(0, 3), (2, 4), (2, 3)])) == :right
@@ -48,7 +48,7 @@ fn check_against_map(legs: Walk) {
 }
 
 fn check_walks_from(start: List<Leg>) {
-  check_against_map(start)
+  if start.size >= 2 { check_against_map(start) }
   if start.size == walk.max_legs { return }
   for turn in -3..=3 {
     for strides in 1..=max_strides { check_walks_from(start + [Leg { turn, strides }]) }

@@ -56,6 +56,27 @@ pub fn Route.way_home(self) -> Direction? {
   Direction.all.first_where(way => degrees_apart(way.degrees(), home.degrees()) <= max_degrees_off)
 }
 
+// Returns this route, bent so that home lies just that way and as far off as before. The last leg
+// stays put, since it sets the way the walker faces, and the others bend in proportion to their
+// length.
+pub fn Route.bent_toward(self, way: Direction) -> Route {
+  require @corners.size >= 3
+
+  shift = Point.at(@home().distance(), way.degrees()).minus(@home())
+  var walked: List<F64> = [0.0, 0.0], total = 0.0
+  for at in 2..@corners.size {
+    total += @corners[at].minus(@corners[at - 1]).distance()
+    walked.push(total)
+  }
+
+  Route {
+    corners: List.filled_by(
+      @corners.size,
+      at => @corners[at].plus(shift.times(walked[at] / total)),
+    ),
+  }
+}
+
 fn degrees_apart(a: F64, b: F64) -> F64 {
   difference = a - b
   (difference - 360.0 * (difference / 360.0).round()).abs()

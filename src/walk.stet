@@ -12,4 +12,4 @@ pub type Turn = Int where -3 <= it <= 3
 pub data Leg { turn: Turn, strides: Strides }
 
 // The first leg's turn is 0, since turning at home makes no difference to the way back.
-pub type Walk = List<Leg> where 1 <= it.size <= max_legs
+pub type Walk = List<Leg> where 2 <= it.size <= max_legs

@@ -1,0 +1,41 @@
+import random
+import ./direction { Direction }
+import ./helpers { telling_question }
+import ./picker
+
+fn reconstruct_for(pointed: Direction, verdict: Verdict) -> Imagined {
+  reconstruct(Round { question: telling_question(), pointed }, verdict)
+}
+
+fn route_of(walker: Walker) -> Route { walker.imagine(telling_question().walk) }
+
+test "a right answer is drawn as the true route" {
+  expect reconstruct_for(:right, :habits([:mirrored]))
+    == Imagined { route: route_of(:accurate), like: :accurate }
+}
+
+test "a habit's route is only put down to that habit if the verdict names it" {
+  route = route_of(:mirrored)
+  expect reconstruct_for(:left, :habits([:mirrored])) == Imagined { route, like: :mirrored }
+  expect reconstruct_for(:left, each(:accurate, :no_pattern, :habits([:forgetful])))
+    == Imagined { route, like: none }
+}
+
+test "an answer that no walker gave bends the nearest likely route, but not its last leg" {
+  imagined = reconstruct_for(:ahead_left, :habits([:mirrored]))
+  expect imagined == Imagined { route: route_of(:mirrored).bent_toward(:ahead_left), like: none }
+  expect imagined.route.corners[..2] == route_of(:accurate).corners[..2]
+}
+
+test "the imagined route always has home where the player pointed" (seed: Int, habit: Walker) {
+  var rng = random.new(seed), played = List<Round>()
+  verdict: Verdict = if habit == :accurate { :accurate } else { :habits([habit]) }
+  for _ in 0..10 {
+    question = picker.next_question(played, edit rng)
+    for pointed in Direction.all {
+      expect reconstruct(Round { question, pointed }, verdict).route.way_home() == pointed
+    }
+
+    played.push(Round { question, pointed: question.answer_of(habit) })
+  }
+}
