@@ -13,3 +13,19 @@ pub data Leg { turn: Turn, strides: Strides }
 
 // The first leg's turn is 0, since turning at home makes no difference to the way back.
 pub type Walk = List<Leg> where 2 <= it.size <= max_legs
+
+// One flash on the screen.
+pub type Cue = at_home | strides(Strides) | turn(Turn)
+
+pub fn cues(walk: Walk) -> List<Cue> {
+  var all: List<Cue> = [:at_home]
+  for leg in walk {
+    if leg.turn != 0 { all.push(:turn(leg.turn)) }
+    all.push(:strides(leg.strides))
+  }
+
+  all
+}
+
+expect cues([Leg { turn: 0, strides: 3 }, Leg { turn: -2, strides: 1 }])
+  == [:at_home, :strides(3), :turn(-2), :strides(1)]
