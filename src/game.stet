@@ -6,19 +6,26 @@ import ./verdict { Round, rounds_per_game }
 import ./walk
 import ./walkers { Question }
 
-pub type Stage = welcome | watching(Question, cue: Size) | pointing(Question) | resting | summary
+pub type Stage =
+  | welcome
+  | watching(Question, cue: Size)
+  | pointing(Question)
+  | resting
+  | summary
+  | reviewing(Size)
 
 pub type Game {
   pub readonly stage: Stage = :welcome,
   pub readonly rounds: List<Round> = [],
   rng: Rng,
 }
-  // There's no verdict until all ten walks have been answered, and no more walks after that.
-  claim if @stage is :summary {
+  // There's no verdict or map until all ten walks have been answered, and no more walks after that.
+  claim if @stage is :summary | :reviewing(_) {
     @rounds.size == rounds_per_game
   } else {
     @rounds.size < rounds_per_game
   }
+  claim if @stage is :reviewing(round) { round < @rounds.size }
 
 pub fn Game.new(seed: Int) -> Game { Game { rng: random.new(seed) } }
 
@@ -28,8 +35,23 @@ pub fn Game.go_on(edit self) {
 
   match @stage {
     :welcome | :resting => @stage = :watching(picker.next_question(@rounds, edit @rng), 0)
-    :watching(_, _) | :pointing(_) | :summary => {}
+    :watching(_, _) | :pointing(_) => {}
+    :summary | :reviewing(_) => @turn_page(1)
   }
+}
+
+// The summary and the maps after it form a ring of pages.
+pub fn Game.turn_page(edit self, step: Int) {
+  claim @rounds == old @rounds
+
+  page = match @stage {
+    :summary => 0
+    :reviewing(round) => round + 1
+    else => return
+  }
+
+  next = (page + step).floor_mod(@rounds.size + 1)
+  @stage = if next == 0 { :summary } else { :reviewing(next - 1) }
 }
 
 pub fn Game.show_next_cue(edit self) {

@@ -26,6 +26,10 @@ pub fn Point.times(self, factor: F64) -> Point {
   Point { right: @right * factor, ahead: @ahead * factor }
 }
 
+pub fn Point.larger_each_way(self, other: Point) -> Point {
+  Point { right: max(@right, other.right), ahead: max(@ahead, other.ahead) }
+}
+
 pub fn Point.distance(self) -> F64 { (@right * @right + @ahead * @ahead).sqrt() }
 
 pub fn Point.degrees(self) -> F64 { @right.atan2(@ahead).to_degrees() }

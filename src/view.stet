@@ -4,8 +4,9 @@ import extra/tui { Style }
 import ./flash
 import ./game { Game, Stage }
 import ./keypad
+import ./maps
 import ./summary
-import ./verdict { rounds_per_game }
+import ./verdict { judge, rounds_per_game }
 import ./walk
 
 const heading = Style { bold: true }
@@ -30,6 +31,8 @@ pub fn show(edit game: Game, pace: Duration) {
   if game.stage is :watching(_, cue) and ui.after("cue {cue}", pace) { game.show_next_cue() }
   if keypad.pressed() is some(way) { game.point(way) }
   if ui.is_pressed(:char(' ')) or ui.is_pressed(:enter) { game.go_on() }
+  if ui.is_pressed(:right) { game.turn_page(1) }
+  if ui.is_pressed(:left) { game.turn_page(-1) }
   if ui.is_pressed(:escape) { game.start_over() }
   if ui.is_pressed(:char('q'), mods: :ctrl) { ui.quit() }
 }
@@ -52,6 +55,7 @@ fn show_stage(game: Game) {
       ui.text("You'll see how you did at the end.", style: muted, align: :center)
     })
     :summary => centered(() => summary.show(game.rounds))
+    :reviewing(round) => maps.show(game.rounds[round], judge(game.rounds))
   }
 }
 
@@ -78,6 +82,7 @@ fn progress(game: Game) -> Text {
   match game.stage {
     :watching(_, _) | :pointing(_) => "Walk {game.rounds.size + 1} of {rounds_per_game}"
     :resting => "{game.rounds.size} of {rounds_per_game} done"
+    :reviewing(round) => "Map {round + 1} of {rounds_per_game}"
     :welcome | :summary => ""
   }
 }
@@ -88,6 +93,7 @@ fn key_hints(stage: Stage) -> Str {
     :watching(_, _) => "Keep track of where home is"
     :pointing(_) => "Press a letter, or use the number pad    Esc: start over"
     :resting => "Space: next walk    Esc: start over"
-    :summary => "Esc: next visitor"
+    :summary => "Space: see your routes    Esc: next visitor"
+    :reviewing(_) => "Space or →: next    ←: back    Esc: next visitor"
   }
 }

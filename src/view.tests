@@ -4,6 +4,8 @@ import ./walkers { Question, Walker }
 
 const pace = 2s
 const escape = "\x1b"
+const right_arrow = "\x1b[C"
+const left_arrow = "\x1b[D"
 
 // In the order of `Direction.all`.
 const letters = ["w", "e", "d", "c", "x", "z", "a", "q"]
@@ -101,6 +103,31 @@ test "the summary names the player's habit" {
   expect screen.contains("You pointed home on {right} of 10 walks.")
 }
 
+test "the maps follow the summary, and lead back to it" {
+  var visit = ready_visit()
+  _ = visit.play_like(:mirrored)
+  key = each(" ", right_arrow)
+  for number in 1..=10 {
+    screen = visit.press(key)
+    expect screen.contains("Map {number} of 10") and screen.contains("The true route")
+    expect screen.contains("You pointed {visit.game.rounds[number - 1].pointed.arrow}")
+  }
+
+  expect visit.press(" ").contains("You point like")
+  expect visit.press(left_arrow).contains("Map 10 of 10")
+}
+
+test "no key shows a map before the last answer" (choices: List<u8>) {
+  var visit = ready_visit()
+  _ = visit.screen()
+  for choice in choices {
+    events = visit.session.active_events()
+    visit.session.send_event(events[choice % events.size])
+    screen = visit.wait(pace)
+    expect visit.game.rounds.size == 10 or not screen.contains("true route")
+  }
+}
+
 test "Esc makes way for the next visitor" {
   var visit = ready_visit()
   _ = visit.play_like(:mirrored)
@@ -111,4 +138,6 @@ test "a game can be played on a screen of any size" (columns: u8, rows: u8) {
   var visit = ready_visit((Int(columns), Int(rows)))
   _ = visit.play_like(:forgetful)
   expect visit.game.stage == :summary
+  _ = visit.press(" ")
+  expect visit.game.stage == :reviewing(0)
 }

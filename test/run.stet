@@ -35,6 +35,8 @@ fn main() {
     wait_for(terminal, edit screen, if walk < 10 { "Space: next walk" } else { "You pointed home" })
   }
 
+  terminal.add(" ".bytes)
+  wait_for(terminal, edit screen, "What you seemed to imagine")
   terminal.add("\x11".bytes)
 
   // Read to the end, since it can't end while the terminal's buffer is full.

@@ -1,0 +1,96 @@
+// The screen that draws a walk's true route beside the one that the player seemed to imagine.
+import extra/term_ui as ui
+import extra/tui { Frame, Style }
+import ./direction { Direction }
+import ./dots { Dots }
+import ./imagined { reconstruct }
+import ./route { Point, Route }
+import ./verdict { Round, Verdict }
+import ./walk { Walk, cues }
+import ./walkers { Walker }
+
+const true_style = Style { color: :cyan }
+const imagined_style = Style { color: :yellow }
+const home_style = Style { color: :green, bold: true, reverse: true }
+const faint = Style { dim: true }
+
+pub fn show(round: Round, verdict: Verdict) {
+  question = round.question
+  real = Walker.accurate.imagine(question.walk)
+  seemed = reconstruct(round, verdict)
+  extent = Bounds.of(real).extent().larger_each_way(Bounds.of(seemed.route).extent())
+  ui.text(in_words(question.walk), align: :center)
+  ui.row(height: :fill, () => {
+    ui.panel("The true route", width: :fill, height: :fill, () => {
+      ui.canvas((edit frame) => draw(edit frame, real, extent, true_style))
+      show_way("Home was", question.right_answer)
+      ui.label("H is home. You end at ▲, facing up.", style: faint, align: :center)
+    })
+
+    ui.panel("What you seemed to imagine", width: :fill, height: :fill, () => {
+      ui.canvas((edit frame) => draw(edit frame, seemed.route, extent, imagined_style))
+      show_way("You pointed", round.pointed)
+      ui.label(remark(seemed.like, round.is_predicted_by(:accurate)), align: :center)
+    })
+  })
+}
+
+fn show_way(lead: Str, way: Direction) {
+  ui.label("{lead} {way.arrow} {way.words}", style: Style { bold: true }, align: :center)
+}
+
+table remark(like: Walker?, is_right: Bool) -> Str {
+  some(:accurate)     | _     => "✓ Right!"
+  _                   | true  => "✓ Right, though perhaps by luck."
+  some(:underturning) | false => "The turns seem to have shrunk."
+  some(:forgetful)    | false => "The start seems to have faded."
+  some(:mirrored)     | false => "Left and right seem swapped."
+  none                | false => "This route would fit your answer."
+}
+
+fn in_words(walk: Walk) -> Text {
+  cues(walk)
+    .map(cue => match cue {
+      :at_home => "From home"
+      :strides(count) => "walk {count}"
+      :turn(turn) => "{if turn < 0 { "left" } else { "right" }} {45 * turn.abs()}°"
+    })
+    .join(", ")
+}
+
+// The smallest box that holds a route.
+data Bounds { low: Point, high: Point }
+
+fn Bounds.of(route: Route) -> Bounds {
+  var low = route.home(), high = route.home()
+  for corner in route.corners {
+    low = Point { right: min(low.right, corner.right), ahead: min(low.ahead, corner.ahead) }
+    high = high.larger_each_way(corner)
+  }
+
+  Bounds { low, high }
+}
+
+fn Bounds.extent(self) -> Point { @high.minus(@low) }
+
+fn Bounds.middle(self) -> Point { @low.plus(@high).times(0.5) }
+
+// The scale fits a box of `extent` strides, so that two routes can share it.
+fn draw(edit frame: Frame, route: Route, extent: Point, style: Style) {
+  var dots = Dots.new(frame)
+
+  // This leaves half a cell or more spare on each side. A route may have no width, or no depth.
+  across = max(dots.width() - 6.0, 0.0) / max(extent.right, 1.0)
+  down = max(dots.height() - 4.0, 0.0) / max(extent.ahead, 1.0)
+  middle = Bounds.of(route).middle()
+  corners = route.corners.map(corner => corner.minus(middle).times(min(across, down)))
+  (walker, home) = (corners[0], corners[corners.size - 1])
+  dots.line(walker, home, faint, spacing: 3.0)
+  for at in 1..corners.size { dots.line(corners[at - 1], corners[at], style) }
+  dots.paint(edit frame)
+
+  for (place, mark, mark_style) in [(home, "H", home_style), (walker, "▲", Style { bold: true })] {
+    (column, row) = dots.cell_at(place)
+    frame.put(column, row, mark, mark_style)
+  }
+}
