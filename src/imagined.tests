@@ -1,6 +1,6 @@
 import random
 import ./direction { Direction }
-import ./helpers { telling_question }
+import ./helpers { telling_question, walk_of }
 import ./picker
 
 fn reconstruct_for(pointed: Direction, verdict: Verdict) -> Imagined {
@@ -25,6 +25,14 @@ test "an answer that no walker gave bends the nearest likely route, but not its 
   imagined = reconstruct_for(:ahead_left, :habits([:mirrored]))
   expect imagined == Imagined { route: route_of(:mirrored).bent_toward(:ahead_left), like: none }
   expect imagined.route.corners[..2] == route_of(:accurate).corners[..2]
+}
+
+test "bending changes the last turn, and doesn't flatten the route" {
+  route = Walker.accurate.imagine(walk_of([(0, 3), (2, 3), (-3, 1)]))
+  corners = route.bent_toward(each(Direction.all)).corners
+  for (from, to, length) in [(0, 1, 1.0), (1, 2, 3.0), (2, 3, 3.0), (1, 3, 18.0.sqrt())] {
+    expect (corners[to].minus(corners[from]).distance() - length).abs() < 0.001
+  }
 }
 
 test "the imagined route always has home where the player pointed" (seed: Int, habit: Walker) {

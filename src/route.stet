@@ -60,25 +60,31 @@ pub fn Route.way_home(self) -> Direction? {
   Direction.all.first_where(way => degrees_apart(way.degrees(), home.degrees()) <= max_degrees_off)
 }
 
-// Returns this route, bent so that home lies just that way and as far off as before. The last leg
-// stays put, since it sets the way the walker faces, and the others bend in proportion to their
-// length.
+// Returns this route as if its last turn had been misjudged, so that home lies just that way. The
+// earlier legs swing round the last corner and keep their shape. They stretch if they can't reach.
 pub fn Route.bent_toward(self, way: Direction) -> Route {
   require @corners.size >= 3
 
-  shift = Point.at(@home().distance(), way.degrees()).minus(@home())
-  var walked: List<F64> = [0.0, 0.0], total = 0.0
-  for at in 2..@corners.size {
-    total += @corners[at].minus(@corners[at - 1]).distance()
-    walked.push(total)
-  }
+  pivot = @corners[1]
+  arm = @home().minus(pivot)
+  new_arm = point_toward(way, pivot, arm.distance()).minus(pivot)
+  stretch = new_arm.distance() / arm.distance()
+  swing = new_arm.degrees() - arm.degrees()
+  earlier = @corners[2..].map(corner => {
+    offset = corner.minus(pivot)
+    pivot.plus(Point.at(offset.distance() * stretch, offset.degrees() + swing))
+  })
 
-  Route {
-    corners: List.filled_by(
-      @corners.size,
-      at => @corners[at].plus(shift.times(walked[at] / total)),
-    ),
-  }
+  Route { corners: @corners[..2] + earlier }
+}
+
+// Returns a point that's clearly that way from the origin, and `radius` from `center` if it can be.
+fn point_toward(way: Direction, center: Point, radius: F64) -> Point {
+  // Here `ahead` is measured along `way`, and `right` across it.
+  seen = Point.at(center.distance(), center.degrees() - way.degrees())
+  spare = radius * radius - seen.right * seen.right
+  distance = seen.ahead + if spare > 0.0 { spare.sqrt() } else { 0.0 }
+  Point.at(max(distance, min_distance + 0.5), way.degrees())
 }
 
 fn degrees_apart(a: F64, b: F64) -> F64 {
