@@ -3,13 +3,18 @@ import random { Rng }
 import ./direction { Direction }
 import ./picker
 import ./verdict { Round, rounds_per_game }
-import ./walk
+import ./walk { Leg }
 import ./walkers { Question }
+
+// One right angle, which is enough to show that home is pointed to from the way you end up facing.
+const practice = Question.of([Leg { turn: 0, strides: 4 }, Leg { turn: 2, strides: 4 }])
+  else panic("the practice walk has no clear answer")
 
 pub type Stage =
   | welcome
   | watching(Question, cue: Size)
   | pointing(Question)
+  | practice_map(Round)
   | resting
   | summary
   | reviewing(Size)
@@ -17,9 +22,10 @@ pub type Stage =
 pub type Game {
   pub readonly stage: Stage = :welcome,
   pub readonly rounds: List<Round> = [],
+  pub readonly is_practice: Bool = true,
   rng: Rng,
 }
-  // There's no verdict or map until all ten walks have been answered, and no more walks after that.
+  // There's no verdict, or map of a walk that counts, until all ten have been answered.
   claim if @stage is :summary | :reviewing(_) {
     @rounds.size == rounds_per_game
   } else {
@@ -34,7 +40,11 @@ pub fn Game.go_on(edit self) {
   claim @rounds == old @rounds
 
   match @stage {
-    :welcome | :resting => @stage = :watching(picker.next_question(@rounds, edit @rng), 0)
+    :welcome => @stage = :watching(practice, 0)
+    :practice_map(_) | :resting => {
+      @is_practice = false
+      @stage = :watching(picker.next_question(@rounds, edit @rng), 0)
+    }
     :watching(_, _) | :pointing(_) => {}
     :summary | :reviewing(_) => @turn_page(1)
   }
@@ -65,13 +75,21 @@ pub fn Game.show_next_cue(edit self) {
 pub fn Game.point(edit self, pointed: Direction) {
   // A key counts only when the player is asked, once, and for the walk that they were asked about.
   claim if old @stage is :pointing(question) {
-    @rounds == old @rounds + [Round { question, pointed }] and @stage is not :pointing(_)
+    @stage is not :pointing(_)
+      and @rounds
+        == if @is_practice { old @rounds } else { old @rounds + [Round { question, pointed }] }
   } else {
     @rounds == old @rounds and @stage == old @stage
   }
 
   :pointing(question) = @stage else return
-  @rounds.push(Round { question, pointed })
+  round = Round { question, pointed }
+  if @is_practice {
+    @stage = :practice_map(round)
+    return
+  }
+
+  @rounds.push(round)
   @stage = if @rounds.size == rounds_per_game { :summary } else { :resting }
 }
 
@@ -80,5 +98,6 @@ pub fn Game.start_over(edit self) {
   claim @rounds.is_empty()
 
   @rounds.clear()
+  @is_practice = true
   @stage = :welcome
 }

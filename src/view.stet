@@ -46,6 +46,7 @@ fn show_stage(game: Game) {
       ui.text("Point from the way you're facing now.", align: :center)
       keypad.show()
     })
+    :practice_map(round) => maps.show(round, :accurate)
     :resting => centered(() => {
       if game.rounds.last() is some(round) {
         ui.text("You pointed {round.pointed.arrow} {round.pointed.words}.", align: :center)
@@ -80,6 +81,8 @@ fn welcome() {
 
 fn progress(game: Game) -> Text {
   match game.stage {
+    :watching(_, _) | :pointing(_) if game.is_practice => "Practice"
+    :practice_map(_) => "Practice"
     :watching(_, _) | :pointing(_) => "Walk {game.rounds.size + 1} of {rounds_per_game}"
     :resting => "{game.rounds.size} of {rounds_per_game} done"
     :reviewing(round) => "Map {round + 1} of {rounds_per_game}"
@@ -89,9 +92,10 @@ fn progress(game: Game) -> Text {
 
 fn key_hints(stage: Stage) -> Str {
   match stage {
-    :welcome => "Space: start    Ctrl-Q: quit"
+    :welcome => "Space: start with a practice walk    Ctrl-Q: quit"
     :watching(_, _) => "Keep track of where home is"
     :pointing(_) => "Press a letter, or use the number pad    Esc: start over"
+    :practice_map(_) => "Space: begin the ten walks that count    Esc: start over"
     :resting => "Space: next walk    Esc: start over"
     :summary => "Space: see your routes    Esc: next visitor"
     :reviewing(_) => "Space or →: next    ←: back    Esc: next visitor"

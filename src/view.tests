@@ -41,7 +41,12 @@ fn Visit.watch(edit self) -> Question {
 }
 
 // Returns a visit that has come to the first walk that counts.
-fn ready_visit(size: (Int, Int) = (80, 24)) -> Visit { Visit.new(size) }
+fn ready_visit(size: (Int, Int) = (80, 24)) -> Visit {
+  var visit = Visit.new(size)
+  _ = visit.watch()
+  _ = visit.press("c")
+  visit
+}
 
 fn Visit.play_like(edit self, walker: Walker) -> Text {
   for _ in 0..rounds_per_game {
@@ -50,6 +55,15 @@ fn Visit.play_like(edit self, walker: Walker) -> Text {
   }
 
   @screen()
+}
+
+test "the practice walk is followed at once by its map" {
+  var visit = Visit.new()
+  _ = visit.watch()
+  expect visit.screen().contains("Practice")
+  screen = visit.press("c")
+  expect screen.contains("Home was ↘ behind and right") and screen.contains("✓ Right!")
+  expect visit.press(" ").contains("Walk 1 of 10")
 }
 
 test "a walk is flashed one cue at a time, each for the whole pace" {
@@ -117,14 +131,17 @@ test "the maps follow the summary, and lead back to it" {
   expect visit.press(left_arrow).contains("Map 10 of 10")
 }
 
-test "no key shows a map before the last answer" (choices: List<u8>) {
+test "no key shows a map before the last answer, but for the practice walk's" (choices: List<u8>) {
   var visit = ready_visit()
   _ = visit.screen()
   for choice in choices {
     events = visit.session.active_events()
     visit.session.send_event(events[choice % events.size])
     screen = visit.wait(pace)
-    expect visit.game.rounds.size == 10 or not screen.contains("true route")
+    if screen.contains("true route") and visit.game.rounds.size < 10 {
+      expect screen.contains("Practice")
+        and screen.contains("From home, walk 4, right 90°, walk 4\n")
+    }
   }
 }
 

@@ -28,6 +28,10 @@ fn main() {
   terminal = Exec.stream(child, :input) else panic("it has no terminal")
   var screen = tui.Pane.new(80, 24, 0)
   wait_for(terminal, edit screen, "Space: start")
+  terminal.add(" ".bytes)
+  wait_for(terminal, edit screen, "Which way is home?")
+  terminal.add("c".bytes)
+  wait_for(terminal, edit screen, "Right!")
   for walk in 1..=10 {
     terminal.add(" ".bytes)
     wait_for(terminal, edit screen, "Which way is home?")
