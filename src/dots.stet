@@ -44,6 +44,11 @@ pub fn Dots.cell_at(self, point: Point) -> (Int, Int) {
   (x.floor_div(2), y.floor_div(4))
 }
 
+pub fn Dots.middle_of_cell(self, point: Point) -> Point {
+  (column, row) = @cell_at(point)
+  Point { right: F64(2 * column - @columns) + 0.5, ahead: F64(2 * @rows - 4 * row) - 1.5 }
+}
+
 pub fn Dots.paint(self, edit frame: Frame) {
   for (column, row), cell in @cells {
     char = Char.of(blank_braille + u32(cell.bits)) else panic("Braille has all 256 patterns")

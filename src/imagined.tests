@@ -35,6 +35,11 @@ test "bending changes the last turn, and doesn't flatten the route" {
   }
 }
 
+test "a route that nearly loops back to its last corner isn't blown up by bending" {
+  route = Walker.accurate.imagine(walk_of([(0, 6), (-3, 4), (-2, 4), (-2, 2)]))
+  expect route.bent_toward(each(Direction.all)).corners.all(corner => corner.distance() < 10.0)
+}
+
 test "the imagined route always has home where the player pointed" (seed: Int, habit: Walker) {
   var rng = random.new(seed), played = List<Round>()
   verdict: Verdict = if habit == :accurate { :accurate } else { :habits([habit]) }

@@ -4,7 +4,7 @@ import extra/tui { Frame, Style }
 import ./direction { Direction }
 import ./dots { Dots }
 import ./imagined { reconstruct }
-import ./route { Point, Route }
+import ./route { Point, Route, degrees_apart }
 import ./verdict { Round, Verdict }
 import ./walk { Walk, cues }
 import ./walkers { Walker }
@@ -22,13 +22,15 @@ pub fn show(round: Round, verdict: Verdict) {
   ui.text(in_words(question.walk), align: :center)
   ui.row(height: :fill, () => {
     ui.panel("The true route", width: :fill, height: :fill, () => {
-      ui.canvas((edit frame) => draw(edit frame, real, extent, true_style))
+      ui.canvas((edit frame) => draw(edit frame, real, question.right_answer, extent, true_style))
       show_way("Home was", question.right_answer)
       ui.label("H is home. You end at ▲, facing up.", style: faint, align: :center)
     })
 
     ui.panel("What you seemed to imagine", width: :fill, height: :fill, () => {
-      ui.canvas((edit frame) => draw(edit frame, seemed.route, extent, imagined_style))
+      ui.canvas(
+        (edit frame) => draw(edit frame, seemed.route, round.pointed, extent, imagined_style)
+      )
       show_way("You pointed", round.pointed)
       ui.label(remark(seemed.like, round.is_predicted_by(:accurate)), align: :center)
     })
@@ -42,10 +44,10 @@ fn show_way(lead: Str, way: Direction) {
 table remark(like: Walker?, is_right: Bool) -> Str {
   some(:accurate)     | _     => "✓ Right!"
   _                   | true  => "✓ Right, though perhaps by luck."
-  some(:underturning) | false => "The turns seem to have shrunk."
-  some(:forgetful)    | false => "The start seems to have faded."
-  some(:mirrored)     | false => "Left and right seem swapped."
-  none                | false => "This route would fit your answer."
+  some(:underturning) | false => "✗ The turns seem to have shrunk."
+  some(:forgetful)    | false => "✗ The start seems to have faded."
+  some(:mirrored)     | false => "✗ Left and right seem swapped."
+  none                | false => "✗ This route would fit your answer."
 }
 
 fn in_words(walk: Walk) -> Text {
@@ -76,21 +78,36 @@ fn Bounds.extent(self) -> Point { @high.minus(@low) }
 fn Bounds.middle(self) -> Point { @low.plus(@high).times(0.5) }
 
 // The scale fits a box of `extent` strides, so that two routes can share it.
-fn draw(edit frame: Frame, route: Route, extent: Point, style: Style) {
+fn draw(edit frame: Frame, route: Route, way: Direction, extent: Point, style: Style) {
   var dots = Dots.new(frame)
 
-  // This leaves half a cell or more spare on each side. A route may have no width, or no depth.
+  // This leaves three dots spare on each side. A route may have no width, or no depth.
   across = max(dots.width() - 6.0, 0.0) / max(extent.right, 1.0)
-  down = max(dots.height() - 4.0, 0.0) / max(extent.ahead, 1.0)
-  middle = Bounds.of(route).middle()
-  corners = route.corners.map(corner => corner.minus(middle).times(min(across, down)))
-  (walker, home) = (corners[0], corners[corners.size - 1])
+  down = max(dots.height() - 6.0, 0.0) / max(extent.ahead, 1.0)
+  scale = min(across, down)
+
+  walker = dots.middle_of_cell(Bounds.of(route).middle().times(-scale))
+  corners = route.corners.map(corner => walker.plus(corner.times(scale)))
+  home = corners[corners.size - 1]
   dots.line(walker, home, faint, spacing: 3.0)
   for at in 1..corners.size { dots.line(corners[at - 1], corners[at], style) }
   dots.paint(edit frame)
 
-  for (place, mark, mark_style) in [(home, "H", home_style), (walker, "▲", Style { bold: true })] {
-    (column, row) = dots.cell_at(place)
-    frame.put(column, row, mark, mark_style)
-  }
+  (home_column, home_row) = dots.cell_at(home_mark(dots, walker, home, way))
+  frame.put(home_column, home_row, "H", home_style)
+  (column, row) = dots.cell_at(walker)
+  frame.put(column, row, "▲", Style { bold: true })
+}
+
+// A letter fills a whole cell, and from the walker the nearest one can look like the way of another
+// key. So this chooses among the four cells around home.
+fn home_mark(dots: Dots, walker: Point, home: Point, way: Direction) -> Point {
+  cells = [(-1.0, -2.0), (-1.0, 2.0), (1.0, -2.0), (1.0, 2.0)].map(((right, ahead)) => {
+    dots.middle_of_cell(home.plus(Point { right, ahead }))
+  })
+
+  cells.min_by(cell => {
+    misleads = degrees_apart(cell.minus(walker).degrees(), way.degrees()) >= 22.5
+    (misleads, cell.minus(home).distance())
+  }) else panic("there are four cells")
 }

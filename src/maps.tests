@@ -39,10 +39,28 @@ test "a habit that the verdict didn't name isn't named beside a map either" {
   expect screen.contains("This route would fit your answer.") and not screen.contains("swapped")
 }
 
+fn check_pictures(round: Round, verdict: Verdict) {
+  screen = screen_for(round, verdict)
+  expect nearest_way(drawn_bearing(screen, 0)) == round.question.right_answer
+  expect nearest_way(drawn_bearing(screen, 1)) == round.pointed
+}
+
 test "each picture has home the way that its caption says" (seed: Int, pointed: Direction) {
   var rng = random.new(seed)
-  question = picker.next_question([], edit rng)
-  screen = screen_for(Round { question, pointed }, :no_pattern)
-  expect nearest_way(drawn_bearing(screen, 0)) == question.right_answer
-  expect nearest_way(drawn_bearing(screen, 1)) == pointed
+  check_pictures(Round { question: picker.next_question([], edit rng), pointed }, :no_pattern)
+}
+
+test "that holds through whole games, whichever habit is named" {
+  set_time_limit(120s)
+  for seed in 0..100 {
+    var rng = random.new(seed), played = List<Round>()
+    for _ in 0..10 {
+      question = picker.next_question(played, edit rng)
+      for pointed in Direction.all {
+        check_pictures(Round { question, pointed }, :habits([Walker.all[1 + seed % 3]]))
+      }
+
+      played.push(Round { question, pointed: question.right_answer })
+    }
+  }
 }

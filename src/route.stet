@@ -61,18 +61,21 @@ pub fn Route.way_home(self) -> Direction? {
 }
 
 // Returns this route as if its last turn had been misjudged, so that home lies just that way. The
-// earlier legs swing round the last corner and keep their shape. They stretch if they can't reach.
+// earlier legs swing round the last corner and keep their shape. If home can't get there by that
+// alone, each of them makes up an equal share of the gap.
 pub fn Route.bent_toward(self, way: Direction) -> Route {
   require @corners.size >= 3
 
   pivot = @corners[1]
   arm = @home().minus(pivot)
   new_arm = point_toward(way, pivot, arm.distance()).minus(pivot)
-  stretch = new_arm.distance() / arm.distance()
   swing = new_arm.degrees() - arm.degrees()
-  earlier = @corners[2..].map(corner => {
-    offset = corner.minus(pivot)
-    pivot.plus(Point.at(offset.distance() * stretch, offset.degrees() + swing))
+  shortfall = Point.at(new_arm.distance() - arm.distance(), new_arm.degrees())
+  legs = @corners.size - 2
+  earlier = List.filled_by(legs, at => {
+    offset = @corners[at + 2].minus(pivot)
+    swung = pivot.plus(Point.at(offset.distance(), offset.degrees() + swing))
+    swung.plus(shortfall.times(F64(at + 1) / F64(legs)))
   })
 
   Route { corners: @corners[..2] + earlier }
@@ -87,7 +90,7 @@ fn point_toward(way: Direction, center: Point, radius: F64) -> Point {
   Point.at(max(distance, min_distance + 0.5), way.degrees())
 }
 
-fn degrees_apart(a: F64, b: F64) -> F64 {
+pub fn degrees_apart(a: F64, b: F64) -> F64 {
   difference = a - b
   (difference - 360.0 * (difference / 360.0).round()).abs()
 }
