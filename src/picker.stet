@@ -1,5 +1,4 @@
 // Picks the next walk: one whose answer should say the most about which walker the player is like.
-import arrays
 import random { Rng }
 import ./direction { Direction }
 import ./verdict { Round, matches, min_matches }
@@ -64,6 +63,12 @@ fn is_gentle(walk: Walk) -> Bool { walk.count(leg => leg.turn.abs() == 3) <= 1 }
 
 // The two walkers who have predicted the most answers.
 fn leaders(played: [Round]) -> (Walker, Walker) {
+  claim every other in Walker.all {
+    other == result.0 or matches(played, other) <= matches(played, result.1)
+  }
+
+  claim matches(played, result.1) <= matches(played, result.0)
+
   ranked = Walker.all.sorted_by(walker => -matches(played, walker))
   (ranked[0], ranked[1])
 }
@@ -71,7 +76,8 @@ fn leaders(played: [Round]) -> (Walker, Walker) {
 fn splits_three_ways(question: Question) -> Bool {
   claim result == at_most_one_pair_agrees(question)
 
-  [a, b, c, d] = arrays.map(Walker.all, walker => question.answer_of(walker))
+  (a, b) = (question.answer_of(:accurate), question.answer_of(:underturning))
+  (c, d) = (question.answer_of(:forgetful), question.answer_of(:mirrored))
   [a == b, a == c, a == d, b == c, b == d, c == d].count(agrees => agrees) <= 1
 }
 
