@@ -71,8 +71,6 @@ fn Offset.strides_toward(self, eighths: Int) -> Int {
 fn Offset.lies_toward(self, answer: Direction) -> Bool {
   claim if @is_within(24) {
     result == is_clear(@along(Int(answer)), @along((Int(answer) + 2) % 8))
-  } by {
-    cases answer
   }
 
   home = @after_turn(answer.eighths())
