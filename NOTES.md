@@ -19,3 +19,16 @@
 5. I see no map of a walk before I've answered it, and only a key that I press when I'm asked
    counts as my answer.
 6. The route that I "seemed to imagine" has home where I pointed.
+
+## Other rules
+- The first six walks have three legs, and the last four have four. A leg is 1 to 6 strides, and a
+  turn is 45°, 90° or 135°, with at most one of 135° in a walk.
+- A walk isn't used if a mistaken walker would be unsure too: within 1.5 strides of home, or over
+  19° from every key.
+- Only the practice walk is marked at once, so that feedback doesn't change a habit in mid-game.
+- The habit that predicts the most answers is the one named, and habits that tie are all named.
+  With none to name, 4 right answers count as navigating accurately, and fewer as no pattern.
+- The summary always shows all four walkers' scores, whichever is named.
+- Maps are turned so that the walker ends up facing the top, and each pair has one scale.
+- The imagined route is that of a walker who gave the player's answer, preferring a named habit and
+  then accuracy. If none did, the nearest of those two kinds is bent at its last turn to fit.
