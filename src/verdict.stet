@@ -15,6 +15,8 @@ pub fn Round.is_predicted_by(self, walker: Walker) -> Bool {
 
 // How many of the player's answers this walker would have given too.
 pub fn matches(rounds: [Round], walker: Walker) -> Size {
+  claim result == rounds.count(round => round.pointed == round.question.answer_of(walker))
+
   rounds.count(round => round.is_predicted_by(walker))
 }
 
@@ -47,6 +49,16 @@ pub fn judge(rounds: [Round]) -> Verdict {
     if habit != :accurate and stands_out(rounds, habit) { result == :habits([habit]) }
   }
 
+  // The habits that are named are just those that fit best, each once, and there's at least one.
+  // With none to name, it takes four right answers to be called accurate.
+  claim match result {
+    :habits(named) => named.size > 0 and every habit in Walker.all {
+      named.count(each => each == habit) == if fits_best(rounds, habit) { 1 } else { 0 }
+    }
+    :accurate => matches(rounds, :accurate) >= 4 and is_unbeaten(rounds, :accurate)
+    :no_pattern => every walker in Walker.all { matches(rounds, walker) < 4 }
+  }
+
   named = Walker.all.filter(walker => is_named(rounds, walker))
   if not named.is_empty() { return :habits(named) }
   if matches(rounds, :accurate) >= min_matches { :accurate } else { :no_pattern }
@@ -56,4 +68,14 @@ spec fn stands_out(rounds: [Round], habit: Walker) -> Bool {
   matches(rounds, habit) >= 4 and every other in Walker.all {
     other == habit or matches(rounds, other) < matches(rounds, habit)
   }
+}
+
+spec fn fits_best(rounds: [Round], habit: Walker) -> Bool {
+  matches(rounds, habit) >= 4
+    and matches(rounds, habit) > matches(rounds, :accurate)
+    and is_unbeaten(rounds, habit)
+}
+
+spec fn is_unbeaten(rounds: [Round], walker: Walker) -> Bool {
+  every other in Walker.all { matches(rounds, other) <= matches(rounds, walker) }
 }
