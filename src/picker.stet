@@ -21,6 +21,8 @@ pub fn next_question(played: [Round], edit rng: Rng) -> Question {
   // No walk is asked twice.
   claim every round in played { round.question.walk != result.walk }
 
+  claim has_shape_for(result.walk, played.size)
+
   beliefs = Walker.all.map(walker => belief(played, walker))
   var best = draw_question(played, edit rng)
   for _ in 1..shortlist_size {
@@ -34,6 +36,8 @@ pub fn next_question(played: [Round], edit rng: Rng) -> Question {
 // Each length has more walks that split all four walkers than a game has rounds, so one always
 // fits.
 fn draw_question(played: [Round], edit rng: Rng) -> Question {
+  claim has_shape_for(result.walk, played.size)
+
   leg_count = if played.size < short_rounds { 3 } else { 4 }
   (first, second) = leaders(played)
   loop {
@@ -49,6 +53,8 @@ fn draw_question(played: [Round], edit rng: Rng) -> Question {
 }
 
 fn random_walk(leg_count: Size, edit rng: Rng) -> Walk {
+  claim result.size == leg_count and every at, leg in result { (leg.turn == 0) == (at == 0) }
+
   var legs = List<Leg>()
   for at in 0..leg_count {
     turn = if at == 0 { 0 } else { turns[rng.below(turns.size)] }
@@ -93,6 +99,14 @@ spec fn at_most_one_pair_agrees(question: Question) -> Bool {
 
 spec fn agreements(question: Question, a: Walker, b: Walker) -> Int {
   if question.answer_of(a) == question.answer_of(b) { 1 } else { 0 }
+}
+
+// The first six walks have three legs, and the rest have four. Every leg but the first begins with
+// a turn, and at most one turn is of 135°.
+spec fn has_shape_for(legs: [Leg], rounds_played: Int) -> Bool {
+  legs.size == (if rounds_played < 6 { 3 } else { 4 })
+    and legs.count(leg => leg.turn == 3 or leg.turn == -3) <= 1
+    and every at, leg in legs { (leg.turn == 0) == (at == 0) }
 }
 
 // Higher is better. Variety comes first, because if one walker kept giving the same answer, a

@@ -74,6 +74,23 @@ test "walks grow from three legs to four" {
   expect played.map(round => round.question.walk.size) == [3, 3, 3, 3, 3, 3, 4, 4, 4, 4]
 }
 
+test "walks use every turn and every length, but never two turns of 135°" {
+  var turns_seen = Set<Int>(), strides_seen = Set<Int>()
+  for seed in 0..20 {
+    for round in play(seed, question => question.right_answer) {
+      legs = round.question.walk
+      expect legs.count(leg => leg.turn is -3 | 3) <= 1
+      for leg in legs[1..] {
+        turns_seen.add(45 * leg.turn)
+        strides_seen.add(leg.strides)
+      }
+    }
+  }
+
+  expect turns_seen.keys().sorted() == [-135, -90, -45, 45, 90, 135]
+  expect strides_seen.keys().sorted() == [1, 2, 3, 4, 5, 6]
+}
+
 test "the next walk depends on the answers so far" {
   accurate = play(1, question => question.right_answer)
   forgetful = play(1, question => question.answer_of(:forgetful))
