@@ -32,6 +32,19 @@ pub type Game {
     @rounds.size < rounds_per_game
   }
   claim if @stage is :reviewing(round) { round < @rounds.size }
+  // Every walk that counts was picked for the answers that this visitor had given before it.
+  claim every at, round in @rounds { picker.is_good_pick(round.question, @rounds[..at]) }
+  claim if @stage is :watching(question, _) | :pointing(question) {
+    if @is_practice { question == practice } else { picker.is_good_pick(question, @rounds) }
+  }
+  // The practice walk comes first, and it's the only one whose map is shown at once.
+  claim if @is_practice { @rounds.is_empty() }
+  claim match @stage {
+    :welcome => @is_practice
+    :practice_map(round) => @is_practice and round.question == practice
+    :watching(_, _) | :pointing(_) => true
+    :resting | :summary | :reviewing(_) => not @is_practice
+  }
 
 pub fn Game.new(seed: Int) -> Game { Game { rng: random.new(seed) } }
 

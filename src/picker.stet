@@ -14,14 +14,7 @@ const shortlist_size = 60
 const turns: List<Turn> = [-3, -2, -1, 1, 2, 3]
 
 pub fn next_question(played: [Round], edit rng: Rng) -> Question {
-  // The two walkers who fit best so far disagree about it, and so do all but one pair of the four.
-  claim result.answer_of(leaders(played).0) != result.answer_of(leaders(played).1)
-  claim at_most_one_pair_agrees(result)
-
-  // No walk is asked twice.
-  claim every round in played { round.question.walk != result.walk }
-
-  claim has_shape_for(result.walk, played.size)
+  claim is_good_pick(result, played)
 
   beliefs = Walker.all.map(walker => belief(played, walker))
   var best = draw_question(played, edit rng)
@@ -33,10 +26,19 @@ pub fn next_question(played: [Round], edit rng: Rng) -> Question {
   best
 }
 
+// The two walkers who fit best so far disagree about it, and so do all but one pair of the four. It
+// hasn't been asked before, and it's as long as it should be by now.
+pub spec fn is_good_pick(question: Question, played: [Round]) -> Bool {
+  separates_leaders(question, played)
+    and at_most_one_pair_agrees(question)
+    and has_shape_for(question.walk, played.size)
+    and every round in played { round.question.walk != question.walk }
+}
+
 // Each length has more walks that split all four walkers than a game has rounds, so one always
 // fits.
 fn draw_question(played: [Round], edit rng: Rng) -> Question {
-  claim has_shape_for(result.walk, played.size)
+  claim is_good_pick(result, played)
 
   leg_count = if played.size < short_rounds { 3 } else { 4 }
   (first, second) = leaders(played)
@@ -69,14 +71,24 @@ fn is_gentle(walk: Walk) -> Bool { walk.count(leg => leg.turn.abs() == 3) <= 1 }
 
 // The two walkers who have predicted the most answers.
 fn leaders(played: [Round]) -> (Walker, Walker) {
-  claim every other in Walker.all {
-    other == result.0 or matches(played, other) <= matches(played, result.1)
-  }
-
-  claim matches(played, result.1) <= matches(played, result.0)
+  claim are_leaders(result.0, result.1, played)
 
   ranked = Walker.all.sorted_by(walker => -matches(played, walker))
   (ranked[0], ranked[1])
+}
+
+spec fn are_leaders(first: Walker, second: Walker, played: [Round]) -> Bool {
+  matches(played, second) <= matches(played, first) and every other in Walker.all {
+    other == first or matches(played, other) <= matches(played, second)
+  }
+}
+
+spec fn separates_leaders(question: Question, played: [Round]) -> Bool {
+  any first in Walker.all {
+    any second in Walker.all {
+      are_leaders(first, second, played) and question.answer_of(first) != question.answer_of(second)
+    }
+  }
 }
 
 fn splits_three_ways(question: Question) -> Bool {
