@@ -45,12 +45,39 @@ pub type Game {
     :watching(_, _) | :pointing(_) => true
     :resting | :summary | :reviewing(_) => not @is_practice
   }
+  claim if @stage is :watching(question, cue) { cue < walk.cues(question.walk).size }
+  // A walk is only asked about once each of its cues has been shown, in order from the first.
+  claim every method { @stage == old @stage or may_follow(@stage, old @stage) }
+  // Only an answer adds a round, and only a new visitor takes any away.
+  claim every method except [point, start_over] { @rounds == old @rounds }
+
+spec fn may_follow(stage: Stage, before: Stage) -> Bool {
+  match stage {
+    :watching(_, 0) => before is :welcome | :practice_map(_) | :resting
+    :watching(question, cue) => was_showing(before, question, cue - 1)
+    :pointing(question) => was_showing(before, question, walk.cues(question.walk).size - 1)
+    :practice_map(round) => before == :pointing(round.question)
+    :resting => before is :pointing(_)
+    :summary | :reviewing(_) => before is :pointing(_) | :summary | :reviewing(_)
+    :welcome => true
+  }
+}
+
+spec fn was_showing(stage: Stage, question: Question, cue: Int) -> Bool {
+  stage is :watching(shown, at) and shown == question and at == cue
+}
 
 pub fn Game.new(seed: Int) -> Game { Game { rng: random.new(seed) } }
 
 // Moves on from a screen that's waiting for the player to be ready.
 pub fn Game.go_on(edit self) {
-  claim @rounds == old @rounds
+  // It starts a walk if one is due, and never skips or hurries one.
+  claim match old @stage {
+    :welcome | :practice_map(_) | :resting =>
+      @stage is :watching(_, 0) and @is_practice == (old @stage == :welcome)
+    :watching(_, _) | :pointing(_) => @stage == old @stage
+    :summary | :reviewing(_) => @stage != old @stage
+  }
 
   match @stage {
     :welcome => @stage = :watching(practice, 0)
@@ -65,8 +92,6 @@ pub fn Game.go_on(edit self) {
 
 // The summary and the maps after it form a ring of pages.
 pub fn Game.turn_page(edit self, step: Int) {
-  claim @rounds == old @rounds
-
   page = match @stage {
     :summary => 0
     :reviewing(round) => round + 1
@@ -78,7 +103,11 @@ pub fn Game.turn_page(edit self, step: Int) {
 }
 
 pub fn Game.show_next_cue(edit self) {
-  claim @rounds == old @rounds
+  claim if old @stage is :watching(_, _) {
+    @stage != old @stage and @stage is :watching(_, _) | :pointing(_)
+  } else {
+    @stage == old @stage
+  }
 
   :watching(question, cue) = @stage else return
   is_last = cue + 1 >= walk.cues(question.walk).size
@@ -95,6 +124,8 @@ pub fn Game.point(edit self, pointed: Direction) {
     @rounds == old @rounds and @stage == old @stage
   }
 
+  claim @is_practice == old @is_practice
+
   :pointing(question) = @stage else return
   round = Round { question, pointed }
   if @is_practice {
@@ -108,7 +139,7 @@ pub fn Game.point(edit self, pointed: Direction) {
 
 // Forgets this visitor. The next one gets different walks.
 pub fn Game.start_over(edit self) {
-  claim @rounds.is_empty()
+  claim @rounds.is_empty() and @stage == :welcome
 
   @rounds.clear()
   @is_practice = true

@@ -18,6 +18,9 @@ pub type Walk = List<Leg> where 2 <= it.size <= max_legs
 pub type Cue = at_home | strides(Strides) | turn(Turn)
 
 pub fn cues(walk: Walk) -> List<Cue> {
+  // Every turn and every count of strides is shown, in the order that they're walked.
+  claim result == [Cue.at_home] + walk.flat_map(leg => cues_of_leg(leg))
+
   var all: List<Cue> = [:at_home]
   for leg in walk {
     if leg.turn != 0 { all.push(:turn(leg.turn)) }
@@ -25,6 +28,10 @@ pub fn cues(walk: Walk) -> List<Cue> {
   }
 
   all
+}
+
+spec fn cues_of_leg(leg: Leg) -> [Cue] {
+  if leg.turn == 0 { [:strides(leg.strides)] } else { [:turn(leg.turn), :strides(leg.strides)] }
 }
 
 expect cues([Leg { turn: 0, strides: 3 }, Leg { turn: -2, strides: 1 }])
