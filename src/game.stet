@@ -4,7 +4,7 @@ import ./direction { Direction }
 import ./picker
 import ./verdict { Round, rounds_per_game }
 import ./walk { Leg }
-import ./walkers { Question }
+import ./walkers { Question, Walker }
 
 // One right angle, which is enough to show that home is pointed to from the way you end up facing.
 const practice = Question.of([Leg { turn: 0, strides: 4 }, Leg { turn: 2, strides: 4 }])
@@ -144,4 +144,21 @@ pub fn Game.start_over(edit self) {
   @rounds.clear()
   @is_practice = true
   @stage = :welcome
+}
+
+// A visitor who always answers as one walker does is told so, whichever walks they were given.
+pub proof fn steady_player_is_told_so(game: Game, walker: Walker) {
+  require game.stage is :summary | :reviewing(_)
+  require every round in game.rounds { round.pointed == round.question.answer_of(walker) }
+  claim verdict.judge(game.rounds)
+    == if walker == :accurate { :accurate } else { :habits([walker]) }
+
+  rounds = game.rounds
+  prove rounds[..0] == [] and rounds[..1] == [rounds[0]]
+  prove verdict.matches(rounds, walker) == 10
+  prove every rival in Walker.all { rival == walker or verdict.matches(rounds, rival) < 10 } by {
+    if rival != walker {
+      picker.two_walks_rule_out(rival, walker, rounds[0], rounds[1])
+    }
+  }
 }

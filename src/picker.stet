@@ -168,3 +168,11 @@ fn information(question: Question, beliefs: [F64]) -> F64 {
     })
   })
 }
+
+// If a player answers the first two walks as one walker does, no other walker predicts both. The
+// first leaves at most one rival, so those two are then the leaders, and the second separates them.
+pub proof fn two_walks_rule_out(rival: Walker, walker: Walker, first: Round, second: Round) {
+  require is_good_pick(first.question, []) and is_good_pick(second.question, [first])
+  require first.is_predicted_by(walker) and second.is_predicted_by(walker) and rival != walker
+  claim not (first.is_predicted_by(rival) and second.is_predicted_by(rival))
+}
