@@ -6,8 +6,16 @@ import io
 import screen_io { ScreenIo }
 import terminal
 import extra/term_ui as ui
+import ./flash
 import ./game { Game }
+import ./maps
+import ./summary
 import ./view
+
+// Nothing gets around the claims of `show_stage`, which say when each of these may be shown.
+claim never uses flash.show except [view.show_stage]
+claim never uses maps.show except [view.show_stage]
+claim never uses summary.show except [view.show_stage]
 
 // A game that tests your sense of direction.
 data Options {

@@ -15,6 +15,11 @@ const muted = Style { dim: true }
 // This runs again after every key or timer, so the game changes only inside a handler. Each cue of
 // a walk is shown for `pace`.
 pub fn show(edit game: Game, pace: Duration) {
+  // An answer is the key that has just been pressed, and only the timer moves a walk along.
+  claim before Game.point(_, way) { last keypad.pressed returned some(way) }
+  claim before Game.show_next_cue(_) { last ui.after(_, pace) returned true }
+  claim Game.show_next_cue.calls.size <= 1
+
   ui.column(height: :fill, padding: (1, 0), () => {
     ui.row(() => {
       ui.label("Point the Way Home", style: heading)
@@ -38,6 +43,24 @@ pub fn show(edit game: Game, pace: Duration) {
 }
 
 fn show_stage(game: Game) {
+  // What's flashed is the cue that the game has come to.
+  claim before flash.show(shown) {
+    game.stage is :watching(question, cue) and shown == walk.cues(question.walk)[cue]
+  }
+
+  claim if game.stage is :watching(_, _) { flash.show called }
+
+  // A map is of a walk that has been answered, and the verdict is from this visitor's ten answers.
+  claim before maps.show(round, verdict) {
+    match game.stage {
+      :practice_map(answered) => round == answered and verdict is not :habits(_)
+      :reviewing(at) => round == game.rounds[at] and verdict == judge(game.rounds)
+      else => false
+    }
+  }
+
+  claim before summary.show(rounds) { game.stage == :summary and rounds == game.rounds }
+
   match game.stage {
     :welcome => centered(() => welcome())
     :watching(question, cue) => centered(() => flash.show(walk.cues(question.walk)[cue]))

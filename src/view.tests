@@ -23,7 +23,7 @@ fn Visit.screen(edit self) -> Text {
 }
 
 fn Visit.press(edit self, keys: Str) -> Text {
-  @session.send_keys(keys)
+  @session.send_keys(keys, uses_alt: false)
   @screen()
 }
 
@@ -101,6 +101,52 @@ test "keys that are pressed during a walk neither answer nor hurry it" {
   var visit = ready_visit()
   _ = visit.press(" ")
   expect visit.press("wx  \r").contains("You set off from home") and visit.game.rounds.is_empty()
+}
+
+test "a key that's pressed just before the question isn't kept as its answer" {
+  var visit = ready_visit()
+  _ = visit.press(" ")
+  while visit.game.stage is :watching(_, _) {
+    _ = visit.wait(pace - 1ms)
+    _ = visit.press("w")
+    _ = visit.wait(1ms)
+  }
+
+  expect visit.wait(1m).contains("Which way is home?") and visit.game.rounds.is_empty()
+}
+
+test "no cue is skipped or cut short after the program has been held up" {
+  var visit = Visit.new()
+  _ = visit.press(" ")
+  expect visit.wait(pace * 10).contains("Walk 4 strides")
+  expect visit.wait(pace - 1ms).contains("Walk 4 strides")
+  expect visit.wait(1ms).contains("Turn right 90°")
+}
+
+test "starting over in mid-flash gives the new walk's first cue its whole time" {
+  var visit = ready_visit()
+  _ = visit.press(" ")
+  _ = visit.wait(pace - 1ms)
+  _ = visit.press(escape)
+  _ = visit.press(" ")
+  expect visit.wait(pace - 1ms).contains("You set off from home")
+  expect visit.wait(1ms).contains("Walk 4 strides")
+}
+
+test "the screen between walks doesn't give away whether the answer was right" {
+  walker = each(Walker.accurate, Walker.mirrored)
+  var visit = ready_visit()
+  for done in 1..10 {
+    way = visit.watch().answer_of(walker)
+    lines = visit.press(letters[way.eighths()]).lines().map(line => line.words().list().join(" "))
+    expect lines.filter(line => not line.is_empty() and not line.starts_with("──")) == [
+      "Point the Way Home {done} of 10 done",
+      "You pointed {way.arrow} {way.words}.",
+      "Press Space for walk {done + 1}.",
+      "You'll see how you did at the end.",
+      "Space: next walk Esc: start over",
+    ]
+  }
 }
 
 test "the summary names the player's habit" {
