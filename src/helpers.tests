@@ -10,3 +10,22 @@ pub fn walk_of(legs: [(Turn, Strides)]) -> Walk {
 pub fn telling_question() -> Question {
   Question.of(walk_of([(0, 6), (2, 1), (1, 3)])) else panic("it has no clear answer")
 }
+
+// Visits every walk of this many legs that turns between each leg and the next.
+pub fn for_each_walk(leg_count: Size, visit: fn(Walk)) {
+  for number in 0..6.pow(2 * leg_count - 1) {
+    var legs: List<Leg> = [Leg { turn: 0, strides: 1 + number % 6 }], rest = number / 6
+    for _ in 1..leg_count {
+      legs.push(Leg { turn: [-3, -2, -1, 1, 2, 3][rest % 6], strides: 1 + rest / 6 % 6 })
+      rest /= 36
+    }
+
+    visit(legs)
+  }
+}
+
+test "for_each_walk misses no walk" {
+  var seen = Set<Text>()
+  for_each_walk(3, legs => { _ = seen.add("{legs}") })
+  expect seen.size == 6 * 36 * 36
+}

@@ -27,11 +27,11 @@ fn games_where(answer: fn(Question) -> Direction, passes: fn(Verdict) -> Bool) -
   count
 }
 
-// A person who feels each turn at this share of its size, and misjudges every turn and leg a
-// little.
-fn unsteady_answer(question: Question, share: F64, edit rng: Rng) -> Direction {
+// A person who remembers this many legs, feels each turn at this share of its size, and misjudges
+// every turn and leg a little.
+fn unsteady_answer(question: Question, remembered: Size, share: F64, edit rng: Rng) -> Direction {
   var legs = List<FeltLeg>()
-  for leg in question.walk {
+  for leg in question.walk.last_items(remembered) {
     degrees = 45.0 * F64(leg.turn) * share + 12.0 * rng.normal()
     legs.push(FeltLeg { degrees, strides: F64(leg.strides) * (1.0 + 0.15 * rng.normal()) })
   }
@@ -45,15 +45,16 @@ test "a player who always answers as one walker does is told so" (seed: Int, wal
 }
 
 test "an unsteady player's habit is still found in most games" {
-  (share, walker) = each(
-    (1.0, Walker.accurate),
-    (0.55, Walker.underturning),
-    (0.7, Walker.underturning),
-    (-1.0, Walker.mirrored),
+  (remembered, share, walker) = each(
+    (4, 1.0, Walker.accurate),
+    (4, 0.55, Walker.underturning),
+    (4, 0.7, Walker.underturning),
+    (2, 1.0, Walker.forgetful),
+    (4, -1.0, Walker.mirrored),
   )
   var rng = random.new(1)
   found = games_where(
-    question => unsteady_answer(question, share, edit rng),
+    question => unsteady_answer(question, remembered, share, edit rng),
     verdict => verdict == verdict_of(walker),
   )
   expect found >= 34

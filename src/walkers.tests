@@ -1,4 +1,4 @@
-import ./helpers { telling_question, walk_of }
+import ./helpers { for_each_walk, telling_question, walk_of }
 import ./route { Point }
 
 fn is_near(point: Point, right: F64, ahead: F64) -> Bool {
@@ -31,4 +31,71 @@ test "the route that's drawn as true agrees with the exact answer" (walk: Walk) 
   answer = home.direction_after(walk) else return
   expect Walker.accurate.imagine(walk).way_home() == answer
   expect Walker.mirrored.imagine(walk).way_home() == Direction.all[(8 - answer.eighths()) % 8]
+}
+
+// A model of the walkers, from NOTES.md. It walks forward from home, and shares none of their code.
+data Sketch { corners: List<(F64, F64)>, heading: F64 }
+
+fn Sketch.of(walk: Walk, walker: Walker) -> Sketch {
+  var corners: List<(F64, F64)> = [(0.0, 0.0)], east = 0.0, north = 0.0, heading = 0.0
+  for at, leg in walk {
+    if walker == :forgetful and at < walk.size - 2 { continue }
+    degrees = match walker {
+      :accurate | :forgetful => 45 * leg.turn
+      :underturning => 30 * leg.turn
+      :mirrored => -45 * leg.turn
+    }
+
+    heading += F64(degrees).to_radians()
+    east += F64(leg.strides) * heading.sin()
+    north += F64(leg.strides) * heading.cos()
+    corners.push((east, north))
+  }
+
+  Sketch { corners, heading }
+}
+
+// How far a corner is to the walker's right, and ahead of them, at the end of the walk.
+fn Sketch.seen_from_end(self, corner: Size) -> (F64, F64) {
+  end = @corners[@corners.size - 1]
+  (east, north) = (@corners[corner].0 - end.0, @corners[corner].1 - end.1)
+  (sin, cos) = (@heading.sin(), @heading.cos())
+  (east * cos - north * sin, east * sin + north * cos)
+}
+
+fn Sketch.answer(self) -> Direction? {
+  (right, ahead) = @seen_from_end(0)
+  bearing = right.atan2(ahead).to_degrees()
+  key = (bearing / 45.0).round()
+  if right * right + ahead * ahead < 1.5 * 1.5 or (bearing - 45.0 * key).abs() > 19.0 {
+    return none
+  }
+
+  Direction.all[(try key.to_int()).floor_mod(8)]
+}
+
+test "on every walk, each walker imagines the route that the model sketches" {
+  set_time_limit(120s)
+  walker = each(Walker.all)
+  for_each_walk(each(2, 3, 4), walk => {
+    sketch = Sketch.of(walk, walker)
+    corners = walker.imagine(walk).corners.reversed()
+    expect corners.size == sketch.corners.size
+    for at, corner in corners {
+      (right, ahead) = sketch.seen_from_end(at)
+      expect is_near(corner, right, ahead)
+    }
+  })
+}
+
+test "a walk is a question just if all four walkers are sure, and it has the model's answers" {
+  set_time_limit(120s)
+  for_each_walk(each(2, 3, 4), walk => {
+    modeled = Walker.all.filter_map(walker => Sketch.of(walk, walker).answer())
+    if Question.of(walk) is some(question) {
+      expect Walker.all.map(walker => question.answer_of(walker)) == modeled
+    } else {
+      expect modeled.size < 4 or home.direction_after(walk) is none
+    }
+  })
 }
