@@ -1,0 +1,101 @@
+import ./direction { Direction }
+import ./helpers { telling_question, walk_of }
+import ./walkers { Question }
+
+// Each letter is the initial of the walker whose answer the player gave, and a dash is nobody's.
+fn rounds_like(initials: Str) -> List<Round> {
+  initials.char_list().map(initial => {
+    pointed: Direction = match initial {
+      'a' => :right
+      'u' => :behind_right
+      'f' => :behind
+      'm' => :left
+      else => :ahead
+    }
+
+    Round { question: telling_question(), pointed }
+  })
+}
+
+// The lines that aren't blank, in the room that an 80 by 24 terminal leaves.
+fn lines_for(rounds: [Round]) -> List<Text> {
+  var session = ui.Session.new((78, 20))
+  screen = session
+    .render((edit provider) => with ui.View = edit provider {
+      ui.column(gap: 1, () => show(rounds))
+    })
+    .text()
+
+  screen.lines().filter(line => not line.is_blank()).map(line => "{line.trim()}")
+}
+
+test "each walker's row marks the walks that they predicted, and adds them up" {
+  expect lines_for(rounds_like("mafmumfmaf")) == [
+    "You pointed home on 2 of 10 walks.",
+    "You point like someone who confuses left and right.",
+    "The walk keeps its shape, but is flipped as if in a mirror.",
+    "Your answers matched an imaginary walker who…",
+    "navigates accurately     · ● · · · · · · ● ·   2",
+    "underestimates turns     · · · · ● · · · · ·   1",
+    "forgets early legs       · · ● · · · ● · · ●   3",
+    "confuses left and right  ● · · ● · ● · ● · ·   4",
+    "Ten walks give a hint, not a diagnosis.",
+  ]
+}
+
+test "a perfect game still shows all four rows" {
+  expect lines_for(rounds_like("aaaaaaaaaa")) == [
+    "You pointed home on 10 of 10 walks.",
+    "You point like someone who navigates accurately.",
+    "No habit explains your answers better than the true routes do.",
+    "Your answers matched an imaginary walker who…",
+    "navigates accurately     ● ● ● ● ● ● ● ● ● ●  10",
+    "underestimates turns     · · · · · · · · · ·   0",
+    "forgets early legs       · · · · · · · · · ·   0",
+    "confuses left and right  · · · · · · · · · ·   0",
+    "Ten walks give a hint, not a diagnosis.",
+  ]
+}
+
+test "with no pattern, nobody is named, and the scores are still shown" {
+  expect lines_for(rounds_like("uuu-ff-a--")) == [
+    "You pointed home on 1 of 10 walks.",
+    "You have a sense of direction all your own.",
+    "None of our walkers matched you often enough to rule out luck.",
+    "Your answers matched an imaginary walker who…",
+    "navigates accurately     · · · · · · · ● · ·   1",
+    "underestimates turns     ● ● ● · · · · · · ·   3",
+    "forgets early legs       · · · · ● ● · · · ·   2",
+    "confuses left and right  · · · · · · · · · ·   0",
+    "Ten walks give a hint, not a diagnosis.",
+  ]
+}
+
+test "two habits that tie are both named and explained" {
+  expect lines_for(rounds_like("ffffuuuuam"))[1..5] == [
+    "You point like someone who underestimates turns, or who forgets early legs.",
+    "Each turn feels smaller than it is, so the walk seems straighter.",
+    "The last two legs stay in mind, and the start of the walk fades.",
+    "Your answers matched an imaginary walker who…",
+  ]
+}
+
+test "a tie of three fits the screen, and an answer that two walkers gave is marked for both" {
+  // The underturning and forgetful walkers both answer ↘.
+  question = Question.of(walk_of([(0, 3), (2, 4), (2, 3)])) else panic("it has no clear answer")
+  rounds = List.filled(4, Round { question, pointed: :behind_right }) + rounds_like("mmmm--")
+  expect lines_for(rounds) == [
+    "You pointed home on 0 of 10 walks.",
+    "You point like someone who underestimates turns, or who forgets early legs, or",
+    "who confuses left and right.",
+    "Each turn feels smaller than it is, so the walk seems straighter.",
+    "The last two legs stay in mind, and the start of the walk fades.",
+    "The walk keeps its shape, but is flipped as if in a mirror.",
+    "Your answers matched an imaginary walker who…",
+    "navigates accurately     · · · · · · · · · ·   0",
+    "underestimates turns     ● ● ● ● · · · · · ·   4",
+    "forgets early legs       ● ● ● ● · · · · · ·   4",
+    "confuses left and right  · · · · ● ● ● ● · ·   4",
+    "Ten walks give a hint, not a diagnosis.",
+  ]
+}
