@@ -97,6 +97,42 @@ test "letters of either case and the number pad point the same eight ways" {
   expect visit.game.rounds.map(round => round.pointed) == Direction.all
 }
 
+// Returns the column of the middle of this text, and its row. It has to be on the screen just once.
+fn place_of(text: Str, screen: Str) -> (Int, Int) {
+  expect screen.count(text) == 1
+  (before, _) = screen.cut_text(text)
+  line = before.split('\n').last() else ""
+  (line.char_count() + text.char_count() / 2, before.count("\n"))
+}
+
+test "each key is pictured on the side of the walker that it points to" {
+  (letter, arrow, words, right, ahead) = each(
+    ("Q", "↖", "ahead and left", -1, 1),
+    ("W", "↑", "straight ahead", 0, 1),
+    ("E", "↗", "ahead and right", 1, 1),
+    ("A", "←", "to the left", -1, 0),
+    ("D", "→", "to the right", 1, 0),
+    ("Z", "↙", "behind and left", -1, -1),
+    ("X", "↓", "straight behind", 0, -1),
+    ("C", "↘", "behind and right", 1, -1),
+  )
+  var visit = Visit.new()
+  welcome_screen = visit.screen()
+  _ = visit.watch()
+  for screen in [welcome_screen, visit.screen()] {
+    (you_column, you_row) = place_of("▲", screen)
+
+    // The words go under their key. Centering may put either a column off.
+    for (text, rows_below) in [("{letter}  {arrow}", 0), ("{words}", 1)] {
+      (column, row) = place_of(text, screen)
+      expect (column - (you_column + 19 * right)).abs() <= 1
+      expect row == you_row - 3 * ahead + rows_below
+    }
+  }
+
+  expect visit.press(letter).contains("You pointed {arrow} {words}")
+}
+
 test "keys that are pressed during a walk neither answer nor hurry it" {
   var visit = ready_visit()
   _ = visit.press(" ")
