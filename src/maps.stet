@@ -20,7 +20,9 @@ pub fn show(round: Round, verdict: Verdict) {
   seemed = reconstruct(round, verdict)
   extent = Bounds.of(real).extent().larger_each_way(Bounds.of(seemed.route).extent())
   ui.text(in_words(question.walk), align: :center)
-  ui.row(height: :fill, () => {
+
+  // The panels have to be equally wide to get the same scale, so an odd column goes between them.
+  ui.with_size((columns, _) => ui.row(height: :fill, gap: columns % 2, () => {
     ui.panel("The true route", width: :fill, height: :fill, () => {
       ui.canvas((edit frame) => draw(edit frame, real, question.right_answer, extent, true_style))
       show_way("Home was", question.right_answer)
@@ -34,7 +36,7 @@ pub fn show(round: Round, verdict: Verdict) {
       show_way("You pointed", round.pointed)
       ui.label(remark(seemed.like, round.is_predicted_by(:accurate)), align: :center)
     })
-  })
+  }))
 }
 
 fn show_way(lead: Str, way: Direction) {

@@ -103,3 +103,126 @@ test "that holds through whole games, whichever habit is named" {
     }
   }
 }
+
+// What's read back from one panel, in dots from the top left of the screen.
+data Picture {
+  dots: List<Point> = [],  // those in the route's color
+  walker: Point = Point {},
+  home: Point = Point {},
+}
+
+// Where Braille's dots 1 to 8 are in a cell, as a column and a row.
+const braille_places = [(0, 0), (0, 1), (0, 2), (1, 0), (1, 1), (1, 2), (0, 3), (1, 3)]
+
+// Returns the left panel's picture, and then the right one's.
+fn pictures_in(frame: Frame) -> [Picture; 2] {
+  var pictures = [Picture {}, Picture {}]
+  for row, runs in frame.runs() {
+    var column = 0, borders = 0
+    for run in runs {
+      for char in run.text.chars {
+        if char == '│' { borders += 1 }
+        if borders is 1 | 3 {
+          pictures[borders / 2].read_cell(column, row, char, run.style)
+        }
+
+        column += 1
+      }
+    }
+  }
+
+  pictures
+}
+
+fn Picture.read_cell(edit self, column: Int, row: Int, char: Char, style: Style) {
+  if style.dim { return }
+  corner = Point { right: F64(2 * column), ahead: F64(-4 * row) }
+  middle = corner.plus(Point { right: 0.5, ahead: -1.5 })
+  if char == '▲' { @walker = middle }
+  if char == 'H' and style == home_style { @home = middle }
+  if char is not '⠁'..='⣿' { return }
+  for bit, (x, y) in braille_places {
+    if ((Int(char) >> bit) & 1) == 1 {
+      @dots.push(corner.plus(Point { right: F64(x), ahead: F64(-y) }))
+    }
+  }
+}
+
+// Says whether this picture has all of the route at so many dots to a stride, and no other line.
+fn Picture.shows(self, route: Route, scale: F64) -> Bool {
+  // The H is in one of the four cells around home.
+  if not is_within(@home.minus(@walker.plus(route.home().times(scale))), 2.0, 4.0) { return false }
+  path = points_along(route.corners.map(corner => @walker.plus(corner.times(scale))))
+
+  // Rounding moves a point by up to half a dot each way, and a letter hides its cell's dots.
+  is_whole = path.all(point => {
+    @dots.any(dot => is_within(point.minus(dot), 1.0, 1.0))
+      or [@walker, @home].any(letter => is_within(point.minus(letter), 1.5, 2.5))
+  })
+
+  // The dotted way home takes the route's color in a cell that they share.
+  is_whole
+    and @dots.all(dot => path.any(point => is_within(point.minus(middle_of_cell(dot)), 1.25, 2.25)))
+}
+
+// They're at most half a dot apart.
+fn points_along(corners: [Point]) -> List<Point> {
+  var points = List<Point>()
+  for at in 1..corners.size {
+    leg = corners[at].minus(corners[at - 1])
+    steps = 1 + ((2.0 * leg.distance()).floor().to_int() else panic("a leg isn't finite"))
+    for step in 0..=steps {
+      points.push(corners[at - 1].plus(leg.times(F64(step) / F64(steps))))
+    }
+  }
+
+  points
+}
+
+fn middle_of_cell(dot: Point) -> Point {
+  Point {
+    right: 2.0 * (dot.right / 2.0).floor() + 0.5,
+    ahead: 4.0 * (dot.ahead / 4.0).ceil() - 1.5,
+  }
+}
+
+fn is_within(gap: Point, across: F64, down: F64) -> Bool {
+  gap.right.abs() <= across and gap.ahead.abs() <= down
+}
+
+// Tries scales from 2 to 40 dots to a stride, so it takes nothing from the code that chooses one.
+fn has_one_scale_for(pictures: [Picture; 2], real: Route, seemed: Route) -> Bool {
+  var scale = 2.0
+  while scale < 40.0 {
+    if pictures[0].shows(real, scale) and pictures[1].shows(seemed, scale) { return true }
+    scale *= 1.004
+  }
+
+  false
+}
+
+test "both routes are drawn whole, at one scale, with no other line" {
+  set_time_limit(120s)
+  size = each((78, 20), (79, 20), (79, 46), (131, 39))
+  habit = each(Walker.all[1..])
+  var rng = random.new(Int(habit)), played = List<Round>()
+  for _ in 0..10 {
+    question = picker.next_question(played, edit rng)
+    for pointed in Direction.all {
+      round = Round { question, pointed }
+      frame = frame_for(round, :habits([habit]), size)
+      seemed = reconstruct(round, :habits([habit])).route
+      expect has_one_scale_for(pictures_in(frame), Walker.accurate.imagine(question.walk), seemed)
+    }
+
+    played.push(Round { question, pointed: question.answer_of(habit) })
+  }
+}
+
+test "a right answer gets the same picture twice, whatever the screen's width" {
+  round = Round { question: telling_question(), pointed: :right }
+  [real, seemed] = pictures_in(frame_for(round, :accurate, (each(78..84), each(20, 46))))
+  expect real.dots.size > 50
+  expect real.dots.map(dot => dot.minus(real.walker))
+    == seemed.dots.map(dot => dot.minus(seemed.walker))
+}
