@@ -1,6 +1,6 @@
 // Shared by the tests of several modules.
 import ./walk { Leg, Strides, Turn, Walk }
-import ./walkers { Question }
+import ./walkers { Question, Walker }
 
 pub fn walk_of(legs: [(Turn, Strides)]) -> Walk {
   legs.map(((turn, strides)) => Leg { turn, strides })
@@ -28,4 +28,15 @@ test "for_each_walk misses no walk" {
   var seen = Set<Text>()
   for_each_walk(3, legs => { _ = seen.add("{legs}") })
   expect seen.size == 6 * 36 * 36
+}
+
+// Visits every question that some game could ask after its practice walk.
+pub fn for_each_question(visit: fn(Question)) {
+  for leg_count in 3..=4 {
+    for_each_walk(leg_count, legs => {
+      if legs.count(leg => leg.turn.abs() == 3) > 1 { return }
+      question = Question.of(legs) else return
+      if Set.of(Walker.all.map(walker => question.answer_of(walker))).size >= 3 { visit(question) }
+    })
+  }
 }

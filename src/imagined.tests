@@ -1,6 +1,6 @@
 import random
 import ./direction { Direction }
-import ./helpers { telling_question, walk_of }
+import ./helpers { for_each_question, telling_question, walk_of }
 import ./picker
 
 fn reconstruct_for(pointed: Direction, verdict: Verdict) -> Imagined {
@@ -27,6 +27,11 @@ test "an answer that no walker gave bends the nearest likely route, but not its 
   expect imagined.route.corners[..2] == route_of(:accurate).corners[..2]
 }
 
+test "the true route is the one that's bent if it's nearer than the named habit's" {
+  expect reconstruct_for(:ahead_right, :habits([:mirrored]))
+    == Imagined { route: route_of(:accurate).bent_toward(:ahead_right), like: none }
+}
+
 test "bending changes the last turn, and doesn't flatten the route" {
   route = Walker.accurate.imagine(walk_of([(0, 3), (2, 3), (-3, 1)]))
   corners = route.bent_toward(each(Direction.all)).corners
@@ -51,4 +56,19 @@ test "the imagined route always has home where the player pointed" (seed: Int, h
 
     played.push(Round { question, pointed: question.answer_of(habit) })
   }
+}
+
+test "that holds for every walk that can be picked, every key and every verdict" {
+  set_time_limit(120s)
+  var named = List<Walker>()
+  for habit in Walker.all[1..] {
+    if each(false, true) { named.push(habit) }
+  }
+
+  verdict: Verdict = if named.is_empty() { each(:accurate, :no_pattern) } else { :habits(named) }
+  for_each_question(question => {
+    for pointed in Direction.all {
+      expect reconstruct(Round { question, pointed }, verdict).route.way_home() == pointed
+    }
+  })
 }
