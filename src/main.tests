@@ -19,6 +19,21 @@ test "a walk plays by itself, Ctrl-Q quits, and the terminal is put back" {
   expect Stdout.out.contains("Which way is home?")
 }
 
+// Plays the practice walk and watches the next, with Enter to move on. Returns all that was drawn.
+fn output_with_seed(seed: Str) -> List<u8> {
+  Env.arguments = ["--pace", "100ms", "--seed", seed]
+  Stdout.out.clear()
+  for at, key in ["\r", "c", "\r", "x", "\x11"] { Stdin.after(1s * (at + 1), key) }
+  expect main() == 0 and Stdout.out.contains("You'll see how you did at the end.")
+  Stdout.out
+}
+
+test "--seed repeats a game's walks, and --pace speeds them up" {
+  run_as_written()
+  first = output_with_seed("7")
+  expect output_with_seed("7") == first and output_with_seed("8") != first
+}
+
 test "a pace of no time is refused" {
   Env.arguments = ["--pace", "0s"]
   expect main() == 2 and Log.lines.any(line => line.contains("has to be more than 0s"))
