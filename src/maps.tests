@@ -36,6 +36,8 @@ test "the two routes are side by side, with the walk and both answers in words" 
   expect screen.contains("From home, walk 6, right 90°, walk 1, right 45°, walk 3")
   expect screen.contains("Home was → to the right") and screen.contains("You pointed ← to the left")
   expect screen.contains("Left and right seem swapped.")
+  (left_title, right_title) = screen.lines()[1].cut_text("What you seemed to imagine")
+  expect left_title.contains("The true route") and right_title is not none
 }
 
 test "a habit that the verdict didn't name isn't named beside a map either" {

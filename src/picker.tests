@@ -99,6 +99,23 @@ test "the next walk depends on the answers so far" {
   expect accurate.map(round => round.question) != forgetful.map(round => round.question)
 }
 
+test "a near miss counts toward a walker when the next walk is picked" {
+  near_accurate = [Round { question: telling_question(), pointed: :ahead_right }]
+  near_mirrored = [Round { question: telling_question(), pointed: :ahead_left }]
+  expect belief(near_accurate, :accurate) > 0.5 and belief(near_mirrored, :mirrored) > 0.5
+
+  // No walker gave either answer, so the scores are the same and only the beliefs differ.
+  var differing = 0
+  for seed in 0..20 {
+    var one = random.new(seed), other = random.new(seed)
+    if next_question(near_accurate, edit one) != next_question(near_mirrored, edit other) {
+      differing += 1
+    }
+  }
+
+  expect differing > 0
+}
+
 test "a walk is worth more if it separates the walkers who are still in the running" {
   // The accurate and forgetful walkers are two keys apart, and the mirrored one is opposite.
   question = telling_question()
