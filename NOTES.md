@@ -8,6 +8,9 @@
   key's direction, which leaves over 8° to the boundary, and at least 2 strides that way.
 - **How strong is each habit?** One walker stands for each. They feel two thirds of every turn,
   remember only the last two legs, or mirror every turn. The lab may have better figures.
+- **Should a key that's held down through a walk count?** A terminal repeats it, and doesn't say
+  when it's released, so the first repeat after the question counts as the answer. Waiting for a
+  pause in the keys would catch that, but might lose a quick player's answer.
 
 ## Rules that must always hold
 1. The answer that's marked right is where home really is, from the way I'm facing at the end.

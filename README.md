@@ -26,22 +26,39 @@ Space or Enter moves on, and ← and → page through the maps. Esc starts over 
 and Ctrl-Q quits.
 
 ## What's proved
-- The right answer is where home lies on the exact route. In every walk that's asked, home is at
+- **The right answer** is where home lies on the exact route. In every walk that's asked, home is at
   least 2 strides that way and at most a quarter as far to either side, so it's never underfoot or
   near a boundary between answers.
-- The verdict names a habit only if it predicts more answers than accurate navigation does, so it
-  never names one after a perfect game. A habit that predicts at least four answers, and more than
-  any other walker, is always named. A map is only put down to a habit that the verdict named.
-- On each walk that's picked, the two walkers who fit best so far disagree, and the four give at
-  least three different answers. It's never a walk that has already counted in that game.
-- A key counts as an answer only when one is asked for, and only once. The game reaches its summary
-  and the maps that follow only after ten answers.
+- **The verdict** names just those habits that predict at least four answers, more than accurate
+  navigation does, and no fewer than any other habit. With none to name, it's "accurate" for four or
+  more right answers, and otherwise "no pattern". So a perfect game never gets a habit. An imagined
+  route is only put down to a habit that the verdict named.
+- **Each of a game's ten walks** is picked for that visitor's answers before it. The two walkers who
+  fit those best disagree about it, and the four give at least three different answers. If several
+  tie, only two of them are sure to disagree. No walk counts twice in a game. The first six have
+  three legs and the rest have four, with at most one turn of 135°.
+- **A visitor who always answers as one of the four walkers does** gets that walker's verdict.
+- **A walk is only asked about** once the game has gone through each of its turns and strides, in
+  order. The view passes the current one on to be flashed, and moves on only when its timer fires.
+- **A key counts** as an answer only when one is asked for, once, and for the walk that was asked.
+- **No map is shown** before its walk has been answered. Only the practice walk's comes before the
+  tenth answer. The summary and the other maps are given that visitor's ten answers.
+
+The proofs stop at the code that draws and reads keys: they cover what it's given, and not what
+appears. They take the three mistaken walkers' answers as they come, and don't show that the game
+never panics or that the search for a walk ends.
 
 ## What's only tested
-- What the three mistaken walkers answer, that a walk to pick is always found, and that the picks
-  find a simulated player's habit, even an unsteady one's, and none in someone who leans on one key.
-- That the imagined route has home where you pointed.
-- Everything on the screen: that the flashes match the walk, that the keys point the right way, that
-  the words and maps match the verdict and the answers, and that the terminal is put back.
+- The routes that the walkers imagine, what the three mistaken ones answer, and when they'd be
+  unsure. These are compared with a separate model, on every walk that could be asked.
+- That the imagined route has home where you pointed, for every walk that can be picked, every key
+  and every verdict.
+- That a walk to pick is always found, and that the picks find an unsteady player's habit in most
+  games, seldom one in someone who guesses, and none in someone who leans on one key.
+- The screen, on samples: the flashes and how long they last, where each key is pictured and which
+  way it points, the summary's words, marks and scores for each kind of verdict, and each remark
+  beside a map. Maps are read back from their dots, to see that both routes are whole, share one
+  scale and have home where their captions say. The faint dotted line to home isn't tested.
+- That `--seed` and `--pace` work, and that the terminal is put back.
 
 The game hasn't been tried on real visitors. NOTES.md has the choices that the lab may want to change.
