@@ -154,7 +154,6 @@ pub proof fn steady_player_is_told_so(game: Game, walker: Walker) {
     == if walker == :accurate { :accurate } else { :habits([walker]) }
 
   rounds = game.rounds
-  prove rounds[..0] == [] and rounds[..1] == [rounds[0]]
   prove verdict.matches(rounds, walker) == 10
   prove every rival in Walker.all { rival == walker or verdict.matches(rounds, rival) < 10 } by {
     if rival != walker {
