@@ -92,6 +92,13 @@ pub fn Game.go_on(edit self) {
 
 // The summary and the maps after it form a ring of pages.
 pub fn Game.turn_page(edit self, step: Int) {
+  // It neither leaves those pages, nor does anything before them.
+  claim if old @stage is :summary | :reviewing(_) {
+    @stage is :summary | :reviewing(_)
+  } else {
+    @stage == old @stage
+  }
+
   page = match @stage {
     :summary => 0
     :reviewing(round) => round + 1
