@@ -151,6 +151,19 @@ test "a key that's pressed just before the question isn't kept as its answer" {
   expect visit.wait(1m).contains("Which way is home?") and visit.game.rounds.is_empty()
 }
 
+test "a key that's held down through a walk isn't its answer" {
+  var visit = ready_visit()
+  _ = visit.press(" ")
+
+  // The walk takes 12 seconds, and the key repeats for 16.
+  for _ in 0..400 {
+    _ = visit.press("w")
+    _ = visit.wait(40ms)
+  }
+
+  expect visit.game.rounds.is_empty() and visit.screen().contains("Which way is home?")
+}
+
 test "no cue is skipped or cut short after the program has been held up" {
   var visit = Visit.new()
   _ = visit.press(" ")
