@@ -164,6 +164,52 @@ test "a key that's held down through a walk isn't its answer" {
   expect visit.game.rounds.is_empty() and visit.screen().contains("Which way is home?")
 }
 
+// A key that goes down in one of a walk's last two cues. The times are in milliseconds, and cover
+// the keyboard settings that systems come with.
+data Hold {
+  way: Direction,
+  is_in_last_cue: Bool,
+  into_cue: IntoCue,
+  first_repeat: FirstRepeat,
+  later_repeats: LaterRepeats,
+}
+
+type IntoCue = Int where 0 <= it < 2000
+type FirstRepeat = Int where 200 <= it <= 700
+type LaterRepeats = Int where 25 <= it <= 200
+
+// Starts the next walk, and holds the key down until the question has been up for a second.
+fn Visit.hold_into_question(edit self, hold: Hold) -> Question {
+  _ = @press(" ")
+  :watching(question, _) = copy @game.stage else panic("the walk didn't start")
+  cues_left = if hold.is_in_last_cue { 1 } else { 2 }
+  for _ in cues_left..walk.cues(question.walk).size { _ = @wait(pace) }
+  _ = @wait(Duration.from_ms(hold.into_cue))
+
+  var gap = Duration.from_ms(hold.first_repeat), asked_for = 0s
+  _ = @press(letters[hold.way.eighths()])
+  while asked_for < 1s {
+    if @game.stage is not :watching(_, _) { asked_for += gap }
+    _ = @wait(gap)
+    _ = @press(letters[hold.way.eighths()])
+    gap = Duration.from_ms(hold.later_repeats)
+  }
+
+  question
+}
+
+test "the answer is the first key that goes down after the question" (hold: Hold, way: Direction) {
+  set_time_limit(120s)
+  var visit = ready_visit()
+  question = visit.hold_into_question(hold)
+  expect visit.game.stage == :pointing(question)
+
+  // Another key needs no pause, but the same one has to come up first.
+  if way == hold.way { _ = visit.wait(1s) }
+  _ = visit.press(letters[way.eighths()])
+  expect visit.game.rounds.map(round => (round.question, round.pointed)) == [(question, way)]
+}
+
 test "no cue is skipped or cut short after the program has been held up" {
   var visit = Visit.new()
   _ = visit.press(" ")
