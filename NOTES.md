@@ -8,9 +8,6 @@
   key's direction, which leaves over 8° to the boundary, and at least 2 strides that way.
 - **How strong is each habit?** One walker stands for each. They feel two thirds of every turn,
   remember only the last two legs, or mirror every turn. The lab may have better figures.
-- **Should a key that's held down through a walk count?** A terminal repeats it, and doesn't say
-  when it's released, so the first repeat after the question counts as the answer. Waiting for a
-  pause in the keys would catch that, but might lose a quick player's answer.
 
 ## Rules that must always hold
 1. The answer that's marked right is where home really is, from the way I'm facing at the end.
@@ -28,6 +25,9 @@
   turn is 45°, 90° or 135°, with at most one of 135° in a walk.
 - A walk isn't used if a mistaken walker would be unsure too: within 1.5 strides of home, or over
   19° from every key.
+- The last pointing key that went down during a walk doesn't count until it has been quiet for 750
+  ms, and the screen asks the player to let go. Any other key counts at once. A keyboard that's set
+  to wait longer than that before it repeats can still answer by itself.
 - Only the practice walk is marked at once, so that feedback doesn't change a habit in mid-game.
 - The habit that predicts the most answers is the one named, and habits that tie are all named.
   With none to name, 4 right answers count as navigating accurately, and fewer as no pattern.

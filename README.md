@@ -41,6 +41,7 @@ and Ctrl-Q quits.
 - **A walk is only asked about** once the game has gone through each of its turns and strides, in
   order. The view passes the current one on to be flashed, and moves on only when its timer fires.
 - **A key counts** as an answer only when one is asked for, once, and for the walk that was asked.
+  The last key that went down during the walk doesn't count until it has been quiet for 750 ms.
 - **No map is shown** before its walk has been answered. Only the practice walk's comes before the
   tenth answer. The summary and the other maps are given that visitor's ten answers.
 
@@ -59,6 +60,8 @@ never panics or that the search for a walk ends.
   way it points, the summary's words, marks and scores for each kind of verdict, and each remark
   beside a map. Maps are read back from their dots, to see that both routes are whole, share one
   scale and have home where their captions say. The faint dotted line to home isn't tested.
+- That a key held into the question isn't its answer, at the usual repeat rates, and that the next
+  key to go down is.
 - That `--seed` and `--pace` work, and that the terminal is put back.
 
 The game hasn't been tried on real visitors. NOTES.md has the choices that the lab may want to change.

@@ -1,4 +1,4 @@
-// The course of a visitor's game. This module knows nothing about the screen or the clock.
+// The course of a visitor's game. This module knows nothing about the screen, and reads no clock.
 import random { Rng }
 import ./direction { Direction }
 import ./picker
@@ -9,6 +9,12 @@ import ./walkers { Question, Walker }
 // One right angle, which is enough to show that home is pointed to from the way you end up facing.
 const practice = Question.of([Leg { turn: 0, strides: 4 }, Leg { turn: 2, strides: 4 }])
   else panic("the practice walk has no clear answer")
+
+// A terminal doesn't say when a key comes up, and one that's held just repeats. The longest gap is
+// before the first repeat, and is 660 ms at most unless someone has changed the setting.
+const max_repeat_gap = 750ms
+
+data Press { way: Direction, time: Duration }
 
 pub type Stage =
   | welcome
@@ -23,6 +29,7 @@ pub type Game {
   pub readonly stage: Stage = :welcome,
   pub readonly rounds: List<Round> = [],
   pub readonly is_practice: Bool = true,
+  early_press: Press? = none,  // the last key to go down during a walk, at its latest repeat
   rng: Rng,
 }
   // There's no verdict, or map of a walk that counts, until all ten have been answered.
@@ -50,6 +57,8 @@ pub type Game {
   claim every method { @stage == old @stage or may_follow(@stage, old @stage) }
   // Only an answer adds a round, and only a new visitor takes any away.
   claim every method except [point, start_over] { @rounds == old @rounds }
+  // Nothing makes the game forget that a key may still be down.
+  claim every method except [point] { @early_press == old @early_press }
 
 spec fn may_follow(stage: Stage, before: Stage) -> Bool {
   match stage {
@@ -121,9 +130,27 @@ pub fn Game.show_next_cue(edit self) {
   @stage = if is_last { :pointing(question) } else { :watching(question, cue + 1) }
 }
 
-pub fn Game.point(edit self, pointed: Direction) {
-  // A key counts only when the player is asked, once, and for the walk that they were asked about.
-  claim if old @stage is :pointing(question) {
+// Returns the way of a key that went down during a walk, if it may not have come up yet.
+pub fn Game.held_key(self, now: Duration) -> Direction? {
+  press = try @early_press
+  if now - press.time <= max_repeat_gap { press.way } else { none }
+}
+
+spec fn repeats(earlier: Press?, pointed: Direction, now: Duration) -> Bool {
+  earlier is some(press) and press.way == pointed and now - press.time <= 750ms
+}
+
+pub fn Game.point(edit self, pointed: Direction, now: Duration) {
+  // A key that goes down during a walk is remembered for as long as it keeps repeating.
+  claim if old @stage is :watching(_, _) or repeats(old @early_press, pointed, now) {
+    @early_press == Press { way: pointed, time: now }
+  } else {
+    @early_press == old @early_press
+  }
+
+  // Any other key counts when the player is asked, once, and for the walk that they were asked
+  // about. No key counts at any other time.
+  claim if old @stage is :pointing(question) and not repeats(old @early_press, pointed, now) {
     @stage is not :pointing(_)
       and @rounds
         == if @is_practice { old @rounds } else { old @rounds + [Round { question, pointed }] }
@@ -132,6 +159,11 @@ pub fn Game.point(edit self, pointed: Direction) {
   }
 
   claim @is_practice == old @is_practice
+
+  if @stage is :watching(_, _) or @held_key(now) == pointed {
+    @early_press = Press { way: pointed, time: now }
+    return
+  }
 
   :pointing(question) = @stage else return
   round = Round { question, pointed }

@@ -8,7 +8,7 @@ fn Game.watch(edit self) -> Question {
 
 fn Game.do_practice(edit self) {
   expect @watch() == practice
-  @point(:behind)
+  @point(:behind, 0s)
 }
 
 fn practiced_game() -> Game {
@@ -25,17 +25,18 @@ test "the practice walk doesn't count" {
 
 test "ten answers lead to the summary" {
   var game = practiced_game()
-  for _ in 0..10 { game.point(game.watch().right_answer) }
+  for _ in 0..10 { game.point(game.watch().right_answer, 0s) }
   expect game.stage == :summary and verdict.matches(game.rounds, :accurate) == 10
 }
 
 test "a key that's early or held isn't an answer" {
   var game = practiced_game()
   game.go_on()
-  game.point(:left)
+  game.point(:left, 0s)
   question = game.watch()
-  game.point(:right)
-  game.point(:behind)
+  game.point(:left, 0s)
+  game.point(:right, 0s)
+  game.point(:behind, 0s)
   expect game.rounds == [Round { question, pointed: :right }] and game.stage == :resting
 }
 
@@ -49,7 +50,7 @@ test "a walk can't be skipped" {
 test "the next visitor starts afresh, with other walks" {
   var game = practiced_game()
   first = game.watch()
-  game.point(:left)
+  game.point(:left, 0s)
   game.start_over()
   expect game.stage == :welcome and game.rounds.is_empty()
   game.do_practice()

@@ -16,7 +16,10 @@ const muted = Style { dim: true }
 // a walk is shown for `pace`.
 pub fn show(edit game: Game, pace: Duration) {
   // An answer is the key that has just been pressed, and only the timer moves a walk along.
-  claim before Game.point(_, way) { last keypad.pressed returned some(way) }
+  claim before Game.point(_, way, now) {
+    last keypad.pressed returned some(way) and last ui.elapsed returned now
+  }
+
   claim before Game.show_next_cue(_) { last ui.after(_, pace) returned true }
   claim Game.show_next_cue.calls.size <= 1
 
@@ -34,7 +37,7 @@ pub fn show(edit game: Game, pace: Duration) {
   })
 
   if game.stage is :watching(_, cue) and ui.after("cue {cue}", pace) { game.show_next_cue() }
-  if keypad.pressed() is some(way) { game.point(way) }
+  if keypad.pressed() is some(way) { game.point(way, ui.elapsed()) }
   if ui.is_pressed(:char(' ')) or ui.is_pressed(:enter) { game.go_on() }
   if ui.is_pressed(:right) { game.turn_page(1) }
   if ui.is_pressed(:left) { game.turn_page(-1) }
@@ -66,7 +69,7 @@ fn show_stage(game: Game) {
     :watching(question, cue) => centered(() => flash.show(walk.cues(question.walk)[cue]))
     :pointing(_) => centered(() => {
       ui.text("Which way is home?", style: heading, align: :center)
-      ui.text("Point from the way you're facing now.", align: :center)
+      ui.text(advice(game), align: :center)
       keypad.show()
     })
     :practice_map(round) => maps.show(round, :accurate)
@@ -81,6 +84,13 @@ fn show_stage(game: Game) {
     :summary => centered(() => summary.show(game.rounds))
     :reviewing(round) => maps.show(game.rounds[round], judge(game.rounds))
   }
+}
+
+// A held key doesn't count, so the player is told why, until it has come up.
+fn advice(game: Game) -> Str {
+  if game.held_key(ui.elapsed()) is none { return "Point from the way you're facing now." }
+  _ = ui.every("held key", 50ms)
+  "Let go of the key for a moment, and then point."
 }
 
 fn centered(children: fn()) {

@@ -210,6 +210,25 @@ test "the answer is the first key that goes down after the question" (hold: Hold
   expect visit.game.rounds.map(round => (round.question, round.pointed)) == [(question, way)]
 }
 
+test "a player who pressed early is asked to let go, until that key would count" {
+  var visit = ready_visit()
+  _ = visit.press(" ")
+  while visit.game.stage is :watching(_, _) {
+    _ = visit.wait(pace - 1ms)
+    _ = visit.press("w")
+    _ = visit.wait(1ms)
+  }
+
+  _ = visit.wait(749ms)
+  expect visit.press("w").contains("Let go of the key") and visit.game.rounds.is_empty()
+
+  // The words have to change back by themselves, with no key to cause a redraw.
+  expect visit.wait(750ms).contains("Let go of the key")
+  expect visit.session.next_timeout() is some(delay) and delay <= 50ms
+  expect visit.wait(1ms).contains("Point from the way") and visit.session.next_timeout() is none
+  expect visit.press("w").contains("You pointed ↑")
+}
+
 test "no cue is skipped or cut short after the program has been held up" {
   var visit = Visit.new()
   _ = visit.press(" ")
