@@ -34,6 +34,20 @@ test "--seed repeats a game's walks, and --pace speeds them up" {
   expect output_with_seed("7") == first and output_with_seed("8") != first
 }
 
+// Sends these bytes at the first walk's question, and says whether X can then still answer it.
+fn game_survives(bytes: Str) -> Bool {
+  run_as_written()
+  Env.arguments = ["--pace", "100ms"]
+  for at, key in [" ", "c", " ", bytes, "x", "\x11"] { Stdin.after(2s * (at + 1), key) }
+  expect main() == 0
+  Stdout.out.contains("You'll see how you did at the end.")
+}
+
+test "Esc starts over, but Alt and a pointing key doesn't" {
+  (bytes, survives) = each(("\x1b", false), ("\x1bz", true))
+  expect game_survives(bytes) == survives
+}
+
 test "a pace of no time is refused" {
   Env.arguments = ["--pace", "0s"]
   expect main() == 2 and Log.lines.any(line => line.contains("has to be more than 0s"))
