@@ -48,6 +48,21 @@ test "Esc starts over, but Alt and a pointing key doesn't" {
   expect game_survives(bytes) == survives
 }
 
+test "no other key that types a character loses the game, with Alt or without" {
+  set_time_limit(120s)
+  expect game_survives("{each("", "\x1b")}{Char(u8(each(32..=127)))}")
+}
+
+test "nor do Enter, Tab, the arrows or the function keys" {
+  key = each("\r", "\t", "\x1b[A", "\x1b[D", "\x1b[1;3D", "\x1b[3~", "\x1bOP")
+  expect game_survives("{each("", "\x1b")}{key}")
+}
+
+// The library doesn't know this key, so it would read an Esc in front as Esc. These are xterm's.
+test "nor does the number pad's 5 with Num Lock off, with Alt or without" {
+  expect game_survives(each("\x1b[E", "\x1b[1;3E"))
+}
+
 test "a pace of no time is refused" {
   Env.arguments = ["--pace", "0s"]
   expect main() == 2 and Log.lines.any(line => line.contains("has to be more than 0s"))
