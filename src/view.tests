@@ -23,7 +23,7 @@ fn Visit.screen(edit self) -> Text {
 }
 
 fn Visit.press(edit self, keys: Str) -> Text {
-  @session.send_keys(keys, uses_alt: false)
+  @session.send_keys(keys)
   @screen()
 }
 
