@@ -59,7 +59,7 @@ never panics or that the search for a walk ends.
 - The screen, on samples: the flashes and how long they last, where each key is pictured and which
   way it points, the summary's words, marks and scores for each kind of verdict, and each remark
   beside a map. Maps are read back from their dots, to see that both routes are whole, share one
-  scale and have home where their captions say. The faint dotted line to home isn't tested.
+  scale and have home where their captions say, with a dotted line to it.
 - That a key held into the question isn't its answer, at the usual repeat rates, and that the next
   key to go down is.
 - That `--seed` and `--pace` work, and that the terminal is put back.

@@ -109,6 +109,7 @@ test "that holds through whole games, whichever habit is named" {
 // What's read back from one panel, in dots from the top left of the screen.
 data Picture {
   dots: List<Point> = [],  // those in the route's color
+  faint_dots: List<Point> = [],
   walker: Point = Point {},
   home: Point = Point {},
 }
@@ -137,15 +138,15 @@ fn pictures_in(frame: Frame) -> [Picture; 2] {
 }
 
 fn Picture.read_cell(edit self, column: Int, row: Int, char: Char, style: Style) {
-  if style.dim { return }
   corner = Point { right: F64(2 * column), ahead: F64(-4 * row) }
   middle = corner.plus(Point { right: 0.5, ahead: -1.5 })
-  if char == '▲' { @walker = middle }
+  if char == '▲' and not style.dim { @walker = middle }
   if char == 'H' and style == home_style { @home = middle }
   if char is not '⠁'..='⣿' { return }
+  edit dots = if style.dim { @faint_dots } else { @dots }
   for bit, (x, y) in braille_places {
     if ((Int(char) >> bit) & 1) == 1 {
-      @dots.push(corner.plus(Point { right: F64(x), ahead: F64(-y) }))
+      dots.push(corner.plus(Point { right: F64(x), ahead: F64(-y) }))
     }
   }
 }
@@ -165,6 +166,20 @@ fn Picture.shows(self, route: Route, scale: F64) -> Bool {
   // The dotted way home takes the route's color in a cell that they share.
   is_whole
     and @dots.all(dot => path.any(point => is_within(point.minus(middle_of_cell(dot)), 1.25, 2.25)))
+}
+
+// Says whether a dotted line runs all the way from the walker to home, and no faint dot is off it.
+fn Picture.shows_way_home(self, route: Route, scale: F64) -> Bool {
+  path = points_along([@walker, @walker.plus(route.home().times(scale))])
+
+  // Its dots are up to three apart, and some take the route's color or are hidden by a letter.
+  all_dots = @faint_dots + @dots
+  is_whole = path.all(point => {
+    all_dots.any(dot => is_within(point.minus(dot), 2.5, 2.5))
+      or [@walker, @home].any(letter => is_within(point.minus(letter), 3.0, 4.0))
+  })
+
+  is_whole and @faint_dots.all(dot => path.any(point => is_within(point.minus(dot), 1.0, 1.0)))
 }
 
 // They're at most half a dot apart.
@@ -196,14 +211,20 @@ fn is_within(gap: Point, across: F64, down: F64) -> Bool {
 fn has_one_scale_for(pictures: [Picture; 2], real: Route, seemed: Route) -> Bool {
   var scale = 2.0
   while scale < 40.0 {
-    if pictures[0].shows(real, scale) and pictures[1].shows(seemed, scale) { return true }
+    if pictures[0].shows(real, scale)
+        and pictures[1].shows(seemed, scale)
+        and pictures[0].shows_way_home(real, scale)
+        and pictures[1].shows_way_home(seemed, scale) {
+      return true
+    }
+
     scale *= 1.004
   }
 
   false
 }
 
-test "both routes are drawn whole, at one scale, with no other line" {
+test "both routes are drawn whole, at one scale, with the way home and no other line" {
   set_time_limit(120s)
   size = each((78, 20), (79, 20), (79, 46), (131, 39))
   habit = each(Walker.all[1..])
