@@ -124,6 +124,33 @@ test "a walk is worth more if it separates the walkers who are still in the runn
   expect information(question, [0.5, 0.0, 0.5, 0.0]) < information(question, [0.5, 0.0, 0.0, 0.5])
 }
 
+test "the walk that's picked says more than most that could have been" {
+  beliefs = [0.25, 0.25, 0.25, 0.25]
+  var rng = random.new(each(0..10))
+  picked = information(next_question([], edit rng), beliefs)
+  others = List.filled_by(100, _ => information(draw_question([], edit rng), beliefs))
+  expect others.count(other => other < picked) > 75
+}
+
+test "a walk that would let one key reach a habit's score loses to one that wouldn't" {
+  var rng = random.new(1), risky = List<(Int, F64)>(), safe = List<(Int, F64)>()
+  played = List.filled(3, Round { question: telling_question(), pointed: :ahead })
+  for _ in 0..200 {
+    question = draw_question(played, edit rng)
+    is_risky =
+      Walker.all.any(walker => question.answer_of(walker) == telling_question().answer_of(walker))
+
+    // Here the risky walks say something, and the safe ones say nothing.
+    if is_risky {
+      risky.push(merit(question, played, [0.25, 0.25, 0.25, 0.25]))
+    } else {
+      safe.push(merit(question, played, [1.0, 0.0, 0.0, 0.0]))
+    }
+  }
+
+  expect risky.size > 0 and safe.size > 0 and safe.all(good => risky.all(bad => good > bad))
+}
+
 test "there are always walks left that split all four walkers" {
   leg_count = each(3, 4)
   var rng = random.new(1), found = List<Walk>()
