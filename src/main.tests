@@ -20,8 +20,8 @@ test "a walk plays by itself, Ctrl-Q quits, and the terminal is put back" {
 }
 
 // Plays the practice walk and watches the next, with Enter to move on. Returns all that was drawn.
-fn output_with_seed(seed: Str) -> List<u8> {
-  Env.arguments = ["--pace", "100ms", "--seed", seed]
+fn output_with(options: List<Text>) -> List<u8> {
+  Env.arguments = options + ["--pace", "100ms"]
   Stdout.out.clear()
   for at, key in ["\r", "c", "\r", "x", "\x11"] { Stdin.after(1s * (at + 1), key) }
   expect main() == 0 and Stdout.out.contains("You'll see how you did at the end.")
@@ -30,8 +30,23 @@ fn output_with_seed(seed: Str) -> List<u8> {
 
 test "--seed repeats a game's walks, and --pace speeds them up" {
   run_as_written()
-  first = output_with_seed("7")
-  expect output_with_seed("7") == first and output_with_seed("8") != first
+  first = output_with(["--seed", "7"])
+  expect output_with(["--seed", "7"]) == first and output_with(["--seed", "8"]) != first
+}
+
+test "without --pace, a flash lasts two seconds" {
+  run_as_written()
+  (wait, is_asked) = each((7900ms, false), (8100ms, true))  // The practice walk has four flashes.
+  Stdin.after(1s, " ")
+  Stdin.after(1s + wait, "\x11")
+  expect main() == 0 and Stdout.out.contains("Which way is home?") == is_asked
+}
+
+test "without --seed, the walks aren't the same each time" {
+  run_as_written()
+  var outputs = Set<List<u8>>()
+  for _ in 0..5 { outputs.add(output_with([])) }
+  expect outputs.size > 1
 }
 
 // Sends these bytes at the first walk's question, and says whether X can then still answer it.

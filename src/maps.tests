@@ -40,6 +40,12 @@ test "the two routes are side by side, with the walk and both answers in words" 
   expect left_title.contains("The true route") and right_title is not none
 }
 
+test "the longest walk is given in full, on one line" {
+  question = Question.of(walk_of([(0, 1), (3, 3), (2, 6), (1, 2)])) else panic("it isn't clear")
+  expect screen_for(Round { question, pointed: :left }, :accurate).lines()[0].trim()
+    == "From home, walk 1, right 135°, walk 3, right 90°, walk 6, right 45°, walk 2"
+}
+
 test "a habit that the verdict didn't name isn't named beside a map either" {
   screen = screen_for(Round { question: telling_question(), pointed: :left }, :accurate)
   expect screen.contains("This route would fit your answer.") and not screen.contains("swapped")
@@ -89,6 +95,11 @@ fn check_pictures(round: Round, verdict: Verdict) {
 test "each picture has home the way that its caption says" (seed: Int, pointed: Direction) {
   var rng = random.new(seed)
   check_pictures(Round { question: picker.next_question([], edit rng), pointed }, :no_pattern)
+}
+
+test "that holds for the practice walk, whose two legs are never picked" {
+  question = Question.of(walk_of([(0, 4), (2, 4)])) else panic("it has no clear answer")
+  check_pictures(Round { question, pointed: each(Direction.all) }, :accurate)
 }
 
 test "that holds through whole games, whichever habit is named" {

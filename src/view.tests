@@ -311,6 +311,24 @@ test "Esc makes way for the next visitor" {
   expect visit.press(escape).contains("Space: start") and visit.game.rounds.is_empty()
 }
 
+test "Esc works in a walk, at its question, between walks and among the maps too" {
+  var visit = ready_visit()
+  match each(0..4) {
+    0 => _ = visit.press(" ")
+    1 => _ = visit.watch()
+    2 => {
+      _ = visit.watch()
+      expect visit.press("w").contains("1 of 10 done")
+    }
+    else => {
+      _ = visit.play_like(:mirrored)
+      expect visit.press(" ").contains("Map 1 of 10")
+    }
+  }
+
+  expect visit.press(escape).contains("Space: start") and visit.game.rounds.is_empty()
+}
+
 test "a game can be played on a screen of any size" (columns: u8, rows: u8) {
   var visit = ready_visit((Int(columns), Int(rows)))
   _ = visit.play_like(:forgetful)
