@@ -8,14 +8,25 @@
   key's direction, which leaves over 8° to the boundary, and at least 2 strides that way.
 - **How strong is each habit?** One walker stands for each. They feel two thirds of every turn,
   remember only the last two legs, or mirror every turn. The lab may have better figures.
+  Only an exact key counts toward a walker, so another strength can be missed or misnamed. In 500
+  simulated games each, a steady player who felt 80% of every turn was told "no pattern" in 40% of
+  them, and one who felt 30% was told only "forgets early legs" in 30%. One who remembered three
+  legs was always "accurate". Several walkers for each habit would find more, and flag more guessers.
+- **Should the walks be gentler on small errors?** Those that best separate the walkers also magnify
+  a small slip. A steady player who felt 90% of every turn got fewer than four right in 55% of games.
+- **Are 4 right answers of 10 enough to be called accurate?** They are here, if no habit does
+  better, so 2% of guessers are told that. A higher bar would give more visitors "no pattern".
+- **Should one key be able to end a visitor's game?** Esc is near Q and 1, and starts over at once.
+  Ctrl with the pointing keys Q, C or Z leaves the visitor at the shell. For an unattended stand, Esc
+  could ask first, and those could be turned off.
 
 ## Rules that must always hold
 1. The answer that's marked right is where home really is, from the way I'm facing at the end.
 2. I'm never asked about a walk that ends at home, or where two keys would both be fair.
 3. I'm only told that I have a habit if it predicts more of my answers than accurate navigation
    does.
-4. Every walk helps to tell the habits apart, so if I always make one mistake, that's the one I'm
-   told about.
+4. Every walk helps to tell the habits apart, so if I always answer as one of the walkers does,
+   that's the one I'm told about.
 5. I see no map of a walk before I've answered it, and only a key that I press when I'm asked
    counts as my answer.
 6. The route that I "seemed to imagine" has home where I pointed.
@@ -35,3 +46,4 @@
 - Maps are turned so that the walker ends up facing the top, and each pair has one scale.
 - The imagined route is that of a walker who gave the player's answer, preferring a named habit and
   then accuracy. If none did, the nearest of those two kinds is bent at its last turn to fit.
+  Where that isn't enough, its earlier legs change too, sometimes by several strides.

@@ -16,7 +16,8 @@ walkers who still fit your answers.
 the same answers. Use a terminal of 80 by 24 or more, with a font that has Braille patterns. A game
 takes about four minutes, and nothing is saved.
 
-Point from the way you're facing at the end of the walk, with a letter or the number pad:
+Point from the way you're facing at the end of the walk, with a letter or the number pad (with
+Num Lock on):
 
     Q W E      7 8 9      ↖ ↑ ↗
     A   D      4   6      ←   →
@@ -62,6 +63,7 @@ never panics or that the search for a walk ends.
   scale and have home where their captions say, with a dotted line to it.
 - That a key held into the question isn't its answer, at the usual repeat rates, and that the next
   key to go down is.
+- That Esc starts over and other keys don't, even with Alt.
 - That `--seed` and `--pace` work, and that the terminal is put back.
 
 The game hasn't been tried on real visitors. NOTES.md has the choices that the lab may want to change.
