@@ -12,8 +12,8 @@ const letters = ["w", "e", "d", "c", "x", "z", "a", "q"]
 
 type Visit { game: Game, session: ui.Session }
 
-fn Visit.new(size: (Int, Int) = (80, 24)) -> Visit {
-  Visit { game: Game.new(1), session: ui.Session.new(size) }
+fn Visit.new(size: (Int, Int) = (80, 24), seed: Int = 1) -> Visit {
+  Visit { game: Game.new(seed), session: ui.Session.new(size) }
 }
 
 fn Visit.screen(edit self) -> Text {
@@ -41,8 +41,8 @@ fn Visit.watch(edit self) -> Question {
 }
 
 // Returns a visit that has come to the first walk that counts.
-fn ready_visit(size: (Int, Int) = (80, 24)) -> Visit {
-  var visit = Visit.new(size)
+fn ready_visit(size: (Int, Int) = (80, 24), seed: Int = 1) -> Visit {
+  var visit = Visit.new(size, seed)
   _ = visit.watch()
   _ = visit.press("c")
   visit
@@ -52,6 +52,16 @@ fn Visit.play_like(edit self, walker: Walker) -> Text {
   for _ in 0..rounds_per_game {
     question = @watch()
     _ = @press(letters[question.answer_of(walker).eighths()])
+  }
+
+  @screen()
+}
+
+// Answers one walk with each of these keys.
+fn Visit.answer(edit self, keys: Str) -> Text {
+  for key in keys.chars {
+    _ = @watch()
+    _ = @press("{key}")
   }
 
   @screen()
@@ -275,6 +285,20 @@ test "the summary names the player's habit" {
   expect screen.contains("You point like someone who {words}.")
   right = visit.game.rounds.count(round => round.pointed == round.question.right_answer)
   expect screen.contains("You pointed home on {right} of 10 walks.")
+}
+
+// Reads the number at the end of each of the summary's rows of marks.
+fn scores_on(screen: Str) -> List<Int> {
+  rows = screen.lines().filter(line => line.contains("·") or line.contains("●"))
+  rows.filter_map(row => row.words().last()?.to_int())
+}
+
+test "four matches of ten earn no verdict" {
+  (seed, keys, scores) = each((1, "CCZXZCZZCX", [0, 3, 4, 1]), (7, "EQAZEWWWWW", [4, 0, 0, 0]))
+  var visit = ready_visit(seed: seed)
+  screen = visit.answer(keys)
+  expect scores_on(screen) == scores
+  expect screen.contains("all your own") and not screen.contains("You point like")
 }
 
 test "the maps follow the summary, and lead back to it" {
