@@ -39,6 +39,13 @@ pub fn judge(rounds: [Round]) -> Verdict {
     }
   }
 
+  // A visitor is only told that they point like a walker who predicts at least half their answers.
+  claim every walker in Walker.all {
+    if rounds.size == rounds_per_game and likens_to(result, walker) {
+      2 * rounds.count(round => round.pointed == round.question.answer_of(walker)) >= rounds.size
+    }
+  }
+
   // Nobody who gets every answer right is told that they have a habit.
   claim if every round in rounds { round.pointed == round.question.right_answer } {
     result is not :habits(_)
@@ -62,6 +69,14 @@ pub fn judge(rounds: [Round]) -> Verdict {
   named = Walker.all.filter(walker => is_named(rounds, walker))
   if not named.is_empty() { return :habits(named) }
   if matches(rounds, :accurate) >= min_matches { :accurate } else { :no_pattern }
+}
+
+spec fn likens_to(verdict: Verdict, walker: Walker) -> Bool {
+  match verdict {
+    :habits(named) => named.has(walker)
+    :accurate => walker == :accurate
+    :no_pattern => false
+  }
 }
 
 spec fn stands_out(rounds: [Round], habit: Walker) -> Bool {
