@@ -1,4 +1,6 @@
+import codec
 import random
+import sha256
 import ./helpers { telling_question }
 import ./route { FeltLeg, Route }
 import ./verdict { Verdict, judge, rounds_per_game }
@@ -68,6 +70,21 @@ test "leaning on one key doesn't look like a habit" {
 test "guessing seldom looks like a habit" {
   var rng = random.new(1)
   expect games_where(_ => Direction.all[rng.below(8)], verdict => verdict is :habits(_)) <= 6
+}
+
+// The lab repeats games by their seeds, so a change to the verdict mustn't change the walks.
+test "a seed keeps giving the same walks for the same answers" {
+  var walks = ""
+  for seed in 0..100 {
+    var rng = random.new(seed)
+    steady = play(seed, question => question.answer_of(Walker.all[seed % 4]))
+    for round in steady + play(seed, _ => Direction.all[rng.below(8)]) {
+      for leg in round.question.walk { walks.add("{leg.turn} {leg.strides} ") }
+    }
+  }
+
+  expect codec.hex(sha256.sha256(walks))
+    == "232c64d5ca9656fa4ecaf03c697c1edde5fb515e1ae58faad8eb914b4fac18f3"
 }
 
 test "walks grow from three legs to four" {
