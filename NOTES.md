@@ -1,9 +1,6 @@
 # Notes
 
 ## Open questions
-- **Is beating accurate navigation enough to name a habit?** SPEC.md makes it necessary, and no
-  more. Someone who only guesses would often pass that test, so a habit also has to predict at least
-  4 of the 10 answers.
 - **How near a boundary is "near"?** Here home has to lie within a slope of 1 in 4 (about 14°) of a
   key's direction, which leaves over 8° to the boundary, and at least 2 strides that way.
 - **How strong is each habit?** One walker stands for each. They feel two thirds of every turn,
@@ -14,8 +11,6 @@
   legs was always "accurate". Several walkers for each habit would find more, and flag more guessers.
 - **Should the walks be gentler on small errors?** Those that best separate the walkers also magnify
   a small slip. A steady player who felt 90% of every turn got fewer than four right in 55% of games.
-- **Are 4 right answers of 10 enough to be called accurate?** They are here, if no habit does
-  better, so 2% of guessers are told that. A higher bar would give more visitors "no pattern".
 - **Should one key be able to end a visitor's game?** Esc is near Q and 1, and starts over at once.
   Ctrl with the pointing keys Q, C or Z leaves the visitor at the shell. For an unattended stand, Esc
   could ask first, and those could be turned off.
@@ -30,6 +25,7 @@
 5. I see no map of a walk before I've answered it, and only a key that I press when I'm asked
    counts as my answer.
 6. The route that I "seemed to imagine" has home where I pointed.
+7. I'm only told that I point like a walker who predicts at least half of my answers.
 
 ## Other rules
 - The first six walks have three legs, and the last four have four. A leg is 1 to 6 strides, and a
@@ -40,8 +36,9 @@
   ms, and the screen asks the player to let go. Any other key counts at once. A keyboard that's set
   to wait longer than that before it repeats can still answer by itself.
 - Only the practice walk is marked at once, so that feedback doesn't change a habit in mid-game.
-- The habit that predicts the most answers is the one named, and habits that tie are all named.
-  With none to name, 4 right answers count as navigating accurately, and fewer as no pattern.
+- The habit that predicts the most answers is the one named, if that's at least 5, and habits that
+  tie are all named. With none to name, 5 right answers count as navigating accurately, and fewer as
+  no pattern.
 - The summary always shows all four walkers' scores, whichever is named.
 - Maps are turned so that the walker ends up facing the top, and each pair has one scale.
 - The imagined route is that of a walker who gave the player's answer, preferring a named habit and

@@ -30,10 +30,11 @@ and Ctrl-Q quits.
 - **The right answer** is where home lies on the exact route. In every walk that's asked, home is at
   least 2 strides that way and at most a quarter as far to either side, so it's never underfoot or
   near a boundary between answers.
-- **The verdict** names just those habits that predict at least four answers, more than accurate
-  navigation does, and no fewer than any other habit. With none to name, it's "accurate" for four or
-  more right answers, and otherwise "no pattern". So a perfect game never gets a habit. An imagined
-  route is only put down to a habit that the verdict named.
+- **The verdict** names just those habits that predict at least five answers, more than accurate
+  navigation does, and no fewer than any other habit. With none to name, it's "accurate" for five or
+  more right answers, and otherwise "no pattern". So you're only likened to a walker who predicts at
+  least half of your answers, and a perfect game never gets a habit. An imagined route is only put
+  down to a habit that the verdict named.
 - **Each of a game's ten walks** is picked for that visitor's answers before it. The two walkers who
   fit those best disagree about it, and the four give at least three different answers. If several
   tie, only two of them are sure to disagree. No walk counts twice in a game. The first six have
@@ -64,6 +65,7 @@ never panics or that the search for a walk ends.
 - That a key held into the question isn't its answer, at the usual repeat rates, and that the next
   key to go down is.
 - That Esc starts over and other keys don't, even with Alt.
-- That `--seed` and `--pace` work, and that the terminal is put back.
+- That `--seed` and `--pace` work, that a seed's walks don't change from one version to the next,
+  and that the terminal is put back.
 
 The game hasn't been tried on real visitors. NOTES.md has the choices that the lab may want to change.

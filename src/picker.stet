@@ -1,7 +1,7 @@
 // Picks the next walk: one whose answer should say the most about which walker the player is like.
 import random { Rng }
 import ./direction { Direction }
-import ./verdict { Round, matches, min_matches }
+import ./verdict { Round, matches }
 import ./walk { Leg, Turn, Walk, max_strides }
 import ./walkers { Question, Walker }
 
@@ -10,6 +10,9 @@ const short_rounds = 6
 
 // The best of this many walks is asked. With far more, every game would get much the same ones.
 const shortlist_size = 60
+
+// If it can, a game avoids having one walker give the same answer more often than this.
+const max_same_answers = 3
 
 const turns: List<Turn> = [-3, -2, -1, 1, 2, 3]
 
@@ -128,7 +131,7 @@ fn merit(question: Question, played: [Round], beliefs: [F64]) -> (Int, F64) {
     round.question.answer_of(walker) == question.answer_of(walker)
   }))
 
-  overused = repeats.count(times => times + 1 >= min_matches)
+  overused = repeats.count(times => times >= max_same_answers)
   (-overused, information(question, beliefs) / F64(1 + repeats.sum()))
 }
 

@@ -149,7 +149,7 @@ test "the walk that's picked says more than most that could have been" {
   expect others.count(other => other < picked) > 75
 }
 
-test "a walk that would let one key reach a habit's score loses to one that wouldn't" {
+test "a walk that would let one key match a walker four times loses to one that wouldn't" {
   var rng = random.new(1), risky = List<(Int, F64)>(), safe = List<(Int, F64)>()
   played = List.filled(3, Round { question: telling_question(), pointed: :ahead })
   for _ in 0..200 {

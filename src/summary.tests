@@ -30,15 +30,15 @@ fn lines_for(rounds: [Round]) -> List<Text> {
 }
 
 test "each walker's row marks the walks that they predicted, and adds them up" {
-  expect lines_for(rounds_like("mafmumfmaf")) == [
+  expect lines_for(rounds_like("mafmumfmam")) == [
     "You pointed home on 2 of 10 walks.",
     "You point like someone who confuses left and right.",
     "The walk keeps its shape, but is flipped as if in a mirror.",
     "Your answers matched an imaginary walker who…",
     "navigates accurately     · ● · · · · · · ● ·   2",
     "underestimates turns     · · · · ● · · · · ·   1",
-    "forgets early legs       · · ● · · · ● · · ●   3",
-    "confuses left and right  ● · · ● · ● · ● · ·   4",
+    "forgets early legs       · · ● · · · ● · · ·   2",
+    "confuses left and right  ● · · ● · ● · ● · ●   5",
     "Ten walks give a hint, not a diagnosis.",
   ]
 }
@@ -72,7 +72,7 @@ test "with no pattern, nobody is named, and the scores are still shown" {
 }
 
 test "two habits that tie are both named and explained" {
-  expect lines_for(rounds_like("ffffuuuuam"))[1..5] == [
+  expect lines_for(rounds_like("fffffuuuuu"))[1..5] == [
     "You point like someone who underestimates turns, or who forgets early legs.",
     "Each turn feels smaller than it is, so the walk seems straighter.",
     "The last two legs stay in mind, and the start of the walk fades.",
@@ -83,7 +83,7 @@ test "two habits that tie are both named and explained" {
 test "a tie of three fits the screen, and an answer that two walkers gave is marked for both" {
   // The underturning and forgetful walkers both answer ↘.
   question = Question.of(walk_of([(0, 3), (2, 4), (2, 3)])) else panic("it has no clear answer")
-  rounds = List.filled(4, Round { question, pointed: :behind_right }) + rounds_like("mmmm--")
+  rounds = List.filled(5, Round { question, pointed: :behind_right }) + rounds_like("mmmmm")
   expect lines_for(rounds) == [
     "You pointed home on 0 of 10 walks.",
     "You point like someone who underestimates turns, or who forgets early legs, or",
@@ -93,9 +93,9 @@ test "a tie of three fits the screen, and an answer that two walkers gave is mar
     "The walk keeps its shape, but is flipped as if in a mirror.",
     "Your answers matched an imaginary walker who…",
     "navigates accurately     · · · · · · · · · ·   0",
-    "underestimates turns     ● ● ● ● · · · · · ·   4",
-    "forgets early legs       ● ● ● ● · · · · · ·   4",
-    "confuses left and right  · · · · ● ● ● ● · ·   4",
+    "underestimates turns     ● ● ● ● ● · · · · ·   5",
+    "forgets early legs       ● ● ● ● ● · · · · ·   5",
+    "confuses left and right  · · · · · ● ● ● ● ●   5",
     "Ten walks give a hint, not a diagnosis.",
   ]
 }

@@ -4,8 +4,8 @@ import ./walkers { Question, Walker }
 
 pub const rounds_per_game = 10
 
-// Someone who only guesses matches a given walker this often in under 3% of games.
-pub const min_matches = 4
+// Someone who only guesses matches a given walker this often in under 0.5% of games.
+const min_matches = 5
 
 pub data Round { question: Question, pointed: Direction }
 
@@ -57,13 +57,13 @@ pub fn judge(rounds: [Round]) -> Verdict {
   }
 
   // The habits that are named are just those that fit best, each once, and there's at least one.
-  // With none to name, it takes four right answers to be called accurate.
+  // With none to name, it takes five right answers to be called accurate.
   claim match result {
     :habits(named) => named.size > 0 and every habit in Walker.all {
       named.count(each => each == habit) == if fits_best(rounds, habit) { 1 } else { 0 }
     }
-    :accurate => matches(rounds, :accurate) >= 4 and is_unbeaten(rounds, :accurate)
-    :no_pattern => every walker in Walker.all { matches(rounds, walker) < 4 }
+    :accurate => matches(rounds, :accurate) >= 5 and is_unbeaten(rounds, :accurate)
+    :no_pattern => every walker in Walker.all { matches(rounds, walker) < 5 }
   }
 
   named = Walker.all.filter(walker => is_named(rounds, walker))
@@ -80,13 +80,13 @@ spec fn likens_to(verdict: Verdict, walker: Walker) -> Bool {
 }
 
 spec fn stands_out(rounds: [Round], habit: Walker) -> Bool {
-  matches(rounds, habit) >= 4 and every other in Walker.all {
+  matches(rounds, habit) >= 5 and every other in Walker.all {
     other == habit or matches(rounds, other) < matches(rounds, habit)
   }
 }
 
 spec fn fits_best(rounds: [Round], habit: Walker) -> Bool {
-  matches(rounds, habit) >= 4
+  matches(rounds, habit) >= 5
     and matches(rounds, habit) > matches(rounds, :accurate)
     and is_unbeaten(rounds, habit)
 }

@@ -301,6 +301,17 @@ test "four matches of ten earn no verdict" {
   expect screen.contains("all your own") and not screen.contains("You point like")
 }
 
+test "five matches of ten do" {
+  (keys, scores, words) = each(
+    ("QADEZZEQDW", [4, 1, 1, 5], "confuses left and right"),
+    ("QADEZZEQDC", [5, 1, 1, 5], "navigates accurately"),
+    ("DEZCAZXDAX", [0, 5, 5, 1], "underestimates turns, or who forgets early legs"),
+  )
+  var visit = ready_visit(seed: 7)
+  screen = visit.answer(keys)
+  expect scores_on(screen) == scores and screen.contains("You point like someone who {words}.")
+}
+
 test "the maps follow the summary, and lead back to it" {
   var visit = ready_visit()
   _ = visit.play_like(:mirrored)
