@@ -49,33 +49,46 @@ test "without --seed, the walks aren't the same each time" {
   expect outputs.size > 1
 }
 
-// Sends these bytes at the first walk's question, and says whether X can then still answer it.
-fn game_survives(bytes: Str) -> Bool {
+// Runs main on these keys, with time for a whole walk after each. Returns its exit code.
+fn run_with_keys(keys: [Str]) -> u8 {
   run_as_written()
   Env.arguments = ["--pace", "100ms"]
-  for at, key in [" ", "c", " ", bytes, "x", "\x11"] { Stdin.after(2s * (at + 1), key) }
-  expect main() == 0
+  for at, key in keys { Stdin.after(2s * (at + 1), key) }
+  exit_code = main()
+
+  // The shell's screen comes back just once, so the program was never suspended.
+  expect Stdout.out.utf8_lossy().count("\x1b[?1049l") == 1 and Terminal.mode is :normal
+  exit_code
+}
+
+// Sends these keys at the first walk's question, and says whether X can then still answer it.
+fn game_survives(keys: [Str]) -> Bool {
+  expect run_with_keys([" ", "c", " "] + keys + ["x", "\x11", "y"]) == 0
   Stdout.out.contains("You'll see how you did at the end.")
 }
 
 test "Esc starts over, but Alt and a pointing key doesn't" {
   (bytes, survives) = each(("\x1b", false), ("\x1bz", true))
-  expect game_survives(bytes) == survives
+  expect game_survives([bytes]) == survives
+}
+
+test "Ctrl with Q, C or Z doesn't leave a visitor at the shell" {
+  expect game_survives([each("\x1a", "\x11", "\x03"), "n"])
 }
 
 test "no other key that types a character loses the game, with Alt or without" {
   set_time_limit(120s)
-  expect game_survives("{each("", "\x1b")}{Char(u8(each(32..=127)))}")
+  expect game_survives(["{each("", "\x1b")}{Char(u8(each(32..=127)))}"])
 }
 
 test "nor do Enter, Tab, the arrows or the function keys" {
   key = each("\r", "\t", "\x1b[A", "\x1b[D", "\x1b[1;3D", "\x1b[3~", "\x1bOP")
-  expect game_survives("{each("", "\x1b")}{key}")
+  expect game_survives(["{each("", "\x1b")}{key}"])
 }
 
 // The library doesn't know this key, so it would read an Esc in front as Esc. These are xterm's.
 test "nor does the number pad's 5 with Num Lock off, with Alt or without" {
-  expect game_survives(each("\x1b[E", "\x1b[1;3E"))
+  expect game_survives([each("\x1b[E", "\x1b[1;3E")])
 }
 
 test "a pace of no time is refused" {

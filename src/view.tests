@@ -340,6 +340,13 @@ test "no key shows a map before the last answer, but for the practice walk's" (c
   }
 }
 
+test "Esc alone doesn't wipe nine answers" {
+  var visit = ready_visit()
+  _ = visit.answer("WWWWWWWWW")
+  _ = visit.press(escape)
+  expect visit.game.rounds.size == 9
+}
+
 test "Esc makes way for the next visitor" {
   var visit = ready_visit()
   _ = visit.play_like(:mirrored)
