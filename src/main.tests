@@ -76,6 +76,24 @@ test "Ctrl with Q, C or Z doesn't leave a visitor at the shell" {
   expect game_survives([each("\x1a", "\x11", "\x03"), "n"])
 }
 
+// The library acts by itself on some keys that the view doesn't take, which no claim can see.
+test "no control key ends a game unasked, on any screen, with Alt or without" {
+  set_time_limit(120s)
+  slip = "{each("", "\x1b")}{Char(u8(each(0..32)))}"
+
+  // The slip comes right after the key that brings up a walk, the practice map, the screen between
+  // walks, the summary or a map, or else it waits for a question.
+  (count, waits) = each((1, false), (2, false), (4, false), (22, false), (23, false), (3, true))
+  var keys: List<Text> = List.filled_by(count, at => if at % 2 == 0 { " " } else { "c" })
+  if waits { keys.push(slip) } else { keys[count - 1].add(slip) }
+
+  // The program is still running a minute later, and hasn't gone back to the welcome.
+  Signals.after(1m, :term)
+  _ = run_with_keys(keys.map(key => key[..]))
+  expect Signals.exit_signal == :term
+  expect Stdout.out.utf8_lossy().count("Can you find your way home") == 1
+}
+
 test "no other key that types a character loses the game, with Alt or without" {
   set_time_limit(120s)
   expect game_survives(["{each("", "\x1b")}{Char(u8(each(32..=127)))}"])

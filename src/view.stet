@@ -23,6 +23,10 @@ pub fn show(edit game: Game, pace: Duration) {
   claim before Game.show_next_cue(_) { last ui.after(_, pace) returned true }
   claim Game.show_next_cue.calls.size <= 1
 
+  // Once a visitor has begun, only Y can lose their game or end the program.
+  claim carries_on(game, old game) or was_y_pressed()
+  claim before ui.quit() { old game.stage == :welcome or was_y_pressed() }
+
   ui.column(height: :fill, padding: (1, 0), () => {
     ui.row(() => {
       ui.label("Point the Way Home", style: heading)
@@ -43,6 +47,16 @@ pub fn show(edit game: Game, pace: Duration) {
   if ui.is_pressed(:left) { game.turn_page(-1) }
   if ui.is_pressed(:escape) { game.start_over() }
   if ui.is_pressed(:char('q'), mods: :ctrl) { ui.quit() }
+}
+
+spec fn carries_on(game: Game, before: Game) -> Bool {
+  (game.stage != :welcome or before.stage == :welcome)
+    and game.rounds.size >= before.rounds.size
+    and game.rounds[..before.rounds.size] == before.rounds
+}
+
+spec fn was_y_pressed() -> Bool {
+  any ui.is_pressed(key, mods, _) returned true { key is :char('y' | 'Y') and mods == :plain }
 }
 
 fn show_stage(game: Game) {
