@@ -11,9 +11,6 @@
   legs was always "accurate". Several walkers for each habit would find more, and flag more guessers.
 - **Should the walks be gentler on small errors?** Those that best separate the walkers also magnify
   a small slip. A steady player who felt 90% of every turn got fewer than four right in 55% of games.
-- **Should one key be able to end a visitor's game?** Esc is near Q and 1, and starts over at once.
-  Ctrl with the pointing keys Q, C or Z leaves the visitor at the shell. For an unattended stand, Esc
-  could ask first, and those could be turned off.
 
 ## Rules that must always hold
 1. The answer that's marked right is where home really is, from the way I'm facing at the end.
@@ -26,15 +23,23 @@
    counts as my answer.
 6. The route that I "seemed to imagine" has home where I pointed.
 7. I'm only told that I point like a walker who predicts at least half of my answers.
+8. Once I've begun, no key loses my game unless I then confirm with Y.
+9. If I go back from the prompt, my answers and my walk are as they were, and I miss no flash.
 
 ## Other rules
 - The first six walks have three legs, and the last four have four. A leg is 1 to 6 strides, and a
   turn is 45°, 90° or 135°, with at most one of 135° in a walk.
 - A walk isn't used if a mistaken walker would be unsure too: within 1.5 strides of home, or over
   19° from every key.
-- The last pointing key that went down during a walk doesn't count until it has been quiet for 750
-  ms, and the screen asks the player to let go. Any other key counts at once. A keyboard that's set
-  to wait longer than that before it repeats can still answer by itself.
+- The last pointing key that went down during a walk or a prompt doesn't count until it has been
+  quiet for 750 ms, and the screen asks the player to let go. Any other key counts at once. A
+  keyboard that's set to wait longer than that before it repeats can still answer by itself.
+- A prompt hides the screen that it interrupts, and says that the game will be lost. Y and N work in
+  either case. A key that doesn't answer it leaves it as it is, even Ctrl-Q or Ctrl-C.
+- The key that goes back from a prompt does nothing more. A flash is then shown for its full time.
+- On the welcome screen, Ctrl-Q and Ctrl-C quit at once, and Esc does nothing.
+- The exit code is 0 after Ctrl-Q, and 130 after Ctrl-C. A signal or a hang-up ends the program
+  without asking, even at a prompt.
 - Only the practice walk is marked at once, so that feedback doesn't change a habit in mid-game.
 - The habit that predicts the most answers is the one named, if that's at least 5, and habits that
   tie are all named. With none to name, 5 right answers count as navigating accurately, and fewer as

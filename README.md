@@ -24,7 +24,8 @@ Num Lock on):
     Z X C      1 2 3      ↙ ↓ ↘
 
 Space or Enter moves on, and ← and → page through the maps. Esc starts over for the next visitor,
-and Ctrl-Q quits.
+and Ctrl-Q or Ctrl-C quits. Once a game has begun, each of those asks first: Y confirms, and N,
+Space, Enter or Esc goes back. Ctrl-Z does nothing.
 
 ## What's proved
 - **The right answer** is where home lies on the exact route. In every walk that's asked, home is at
@@ -43,7 +44,11 @@ and Ctrl-Q quits.
 - **A walk is only asked about** once the game has gone through each of its turns and strides, in
   order. The view passes the current one on to be flashed, and moves on only when its timer fires.
 - **A key counts** as an answer only when one is asked for, once, and for the walk that was asked.
-  The last key that went down during the walk doesn't count until it has been quiet for 750 ms.
+  None counts at a prompt. The last pointing key that went down during the walk or a prompt doesn't
+  count until it has been quiet for 750 ms.
+- **A game that has begun** is only given up by the view, to start over or to quit, at a Y for that
+  very prompt. Until then the walk and the answers stand still behind the prompt, and no flash is
+  shown. That the terminal library doesn't act on Ctrl-C or Ctrl-Z by itself is only tested.
 - **No map is shown** before its walk has been answered. Only the practice walk's comes before the
   tenth answer. The summary and the other maps are given that visitor's ten answers.
 
@@ -64,7 +69,8 @@ never panics or that the search for a walk ends.
   scale and have home where their captions say, with a dotted line to it.
 - That a key held into the question isn't its answer, at the usual repeat rates, and that the next
   key to go down is.
-- That Esc starts over and other keys don't, even with Alt.
+- That no control key ends a game unasked, even with Alt, and that a flash gets its whole time again
+  after a prompt.
 - That `--seed` and `--pace` work, that a seed's walks don't change from one version to the next,
   and that the terminal is put back.
 

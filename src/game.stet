@@ -25,11 +25,16 @@ pub type Stage =
   | summary
   | reviewing(Size)
 
+// What a visitor is asked to confirm, since it would lose their game. To interrupt is to quit with
+// Ctrl-C, which has its own exit code.
+pub type Prompt = start_over | quit | interrupt
+
 pub type Game {
   pub readonly stage: Stage = :welcome,
   pub readonly rounds: List<Round> = [],
   pub readonly is_practice: Bool = true,
-  early_press: Press? = none,  // the last key to go down during a walk, at its latest repeat
+  pub readonly prompt: Prompt? = none,  // the stage waits behind this
+  early_press: Press? = none,  // the last key to go down in a walk or prompt, at its latest repeat
   rng: Rng,
 }
   // There's no verdict, or map of a walk that counts, until all ten have been answered.
@@ -59,6 +64,15 @@ pub type Game {
   claim every method except [point, start_over] { @rounds == old @rounds }
   // Nothing makes the game forget that a key may still be down.
   claim every method except [point] { @early_press == old @early_press }
+  // A visitor who hasn't begun has nothing to lose.
+  claim if @stage == :welcome { @prompt is none }
+  claim every method except [ask, go_back, start_over] { @prompt == old @prompt }
+  // Nothing moves behind a prompt, and the walks to come aren't changed by it.
+  claim every method except [start_over] {
+    if old @prompt is not none {
+      identical(self, Game { ..old self, prompt: @prompt, early_press: @early_press })
+    }
+  }
 
 spec fn may_follow(stage: Stage, before: Stage) -> Bool {
   match stage {
@@ -80,6 +94,8 @@ pub fn Game.new(seed: Int) -> Game { Game { rng: random.new(seed) } }
 
 // Moves on from a screen that's waiting for the player to be ready.
 pub fn Game.go_on(edit self) {
+  proved require @prompt is none
+
   // It starts a walk if one is due, and never skips or hurries one.
   claim match old @stage {
     :welcome | :practice_map(_) | :resting =>
@@ -101,6 +117,8 @@ pub fn Game.go_on(edit self) {
 
 // The summary and the maps after it form a ring of pages.
 pub fn Game.turn_page(edit self, step: Int) {
+  proved require @prompt is none
+
   // It neither leaves those pages, nor does anything before them.
   claim if old @stage is :summary | :reviewing(_) {
     @stage is :summary | :reviewing(_)
@@ -119,6 +137,7 @@ pub fn Game.turn_page(edit self, step: Int) {
 }
 
 pub fn Game.show_next_cue(edit self) {
+  proved require @prompt is none
   claim if old @stage is :watching(_, _) {
     @stage != old @stage and @stage is :watching(_, _) | :pointing(_)
   } else {
@@ -130,7 +149,8 @@ pub fn Game.show_next_cue(edit self) {
   @stage = if is_last { :pointing(question) } else { :watching(question, cue + 1) }
 }
 
-// Returns the way of a key that went down during a walk, if it may not have come up yet.
+// Returns the way of a key that went down during a walk or a prompt, if it may not have come up
+// yet.
 pub fn Game.held_key(self, now: Duration) -> Direction? {
   press = try @early_press
   if now - press.time <= max_repeat_gap { press.way } else { none }
@@ -141,8 +161,10 @@ spec fn repeats(earlier: Press?, pointed: Direction, now: Duration) -> Bool {
 }
 
 pub fn Game.point(edit self, pointed: Direction, now: Duration) {
-  // A key that goes down during a walk is remembered for as long as it keeps repeating.
-  claim if old @stage is :watching(_, _) or repeats(old @early_press, pointed, now) {
+  // A key that goes down during a walk or a prompt is remembered for as long as it keeps repeating.
+  claim if old @stage is :watching(_, _)
+      or @prompt is not none
+      or repeats(old @early_press, pointed, now) {
     @early_press == Press { way: pointed, time: now }
   } else {
     @early_press == old @early_press
@@ -150,7 +172,9 @@ pub fn Game.point(edit self, pointed: Direction, now: Duration) {
 
   // Any other key counts when the player is asked, once, and for the walk that they were asked
   // about. No key counts at any other time.
-  claim if old @stage is :pointing(question) and not repeats(old @early_press, pointed, now) {
+  claim if old @stage is :pointing(question)
+      and @prompt is none
+      and not repeats(old @early_press, pointed, now) {
     @stage is not :pointing(_)
       and @rounds
         == if @is_practice { old @rounds } else { old @rounds + [Round { question, pointed }] }
@@ -160,7 +184,7 @@ pub fn Game.point(edit self, pointed: Direction, now: Duration) {
 
   claim @is_practice == old @is_practice
 
-  if @stage is :watching(_, _) or @held_key(now) == pointed {
+  if @stage is :watching(_, _) or @prompt is not none or @held_key(now) == pointed {
     @early_press = Press { way: pointed, time: now }
     return
   }
@@ -176,12 +200,26 @@ pub fn Game.point(edit self, pointed: Direction, now: Duration) {
   @stage = if @rounds.size == rounds_per_game { :summary } else { :resting }
 }
 
+pub fn Game.ask(edit self, prompt: Prompt) {
+  proved require @stage != :welcome and @prompt is none
+  claim identical(self, Game { ..old self, prompt })
+
+  @prompt = prompt
+}
+
+pub fn Game.go_back(edit self) {
+  claim identical(self, Game { ..old self, prompt: none })
+
+  @prompt = none
+}
+
 // Forgets this visitor. The next one gets different walks.
 pub fn Game.start_over(edit self) {
   claim @rounds.is_empty() and @stage == :welcome
 
   @rounds.clear()
   @is_practice = true
+  @prompt = none
   @stage = :welcome
 }
 

@@ -52,7 +52,7 @@ fn main() -> u8 {
   }
 
   match ending {
-    :quit => 0
-    :interrupted => 130  // as a shell reports Ctrl-C
+    :quit if game.prompt != :interrupt => 0
+    :quit | :interrupted => 130  // as a shell reports Ctrl-C
   }
 }

@@ -10,11 +10,11 @@ with Env = FakeEnv.new(),
   Stdout, Console = FakeStdout.new(),
   Terminal = FakeTerminal.new()
 
-test "a walk plays by itself, Ctrl-Q quits, and the terminal is put back" {
+test "a walk plays by itself, Ctrl-Q and Y quit, and the terminal is put back" {
   // If the Ctrl-Q were lost, the program would rightly keep running.
   run_as_written()
   Stdin.after(1s, " ")
-  Stdin.after(20s, "\x11")
+  Stdin.after(20s, "\x11y")
   expect main() == 0 and Terminal.mode is :normal
   expect Stdout.out.contains("Which way is home?")
 }
@@ -23,7 +23,7 @@ test "a walk plays by itself, Ctrl-Q quits, and the terminal is put back" {
 fn output_with(options: List<Text>) -> List<u8> {
   Env.arguments = options + ["--pace", "100ms"]
   Stdout.out.clear()
-  for at, key in ["\r", "c", "\r", "x", "\x11"] { Stdin.after(1s * (at + 1), key) }
+  for at, key in ["\r", "c", "\r", "x", "\x11", "y"] { Stdin.after(1s * (at + 1), key) }
   expect main() == 0 and Stdout.out.contains("You'll see how you did at the end.")
   Stdout.out
 }
@@ -38,7 +38,7 @@ test "without --pace, a flash lasts two seconds" {
   run_as_written()
   (wait, is_asked) = each((7900ms, false), (8100ms, true))  // The practice walk has four flashes.
   Stdin.after(1s, " ")
-  Stdin.after(1s + wait, "\x11")
+  Stdin.after(1s + wait, "\x11y")
   expect main() == 0 and Stdout.out.contains("Which way is home?") == is_asked
 }
 
@@ -67,9 +67,9 @@ fn game_survives(keys: [Str]) -> Bool {
   Stdout.out.contains("You'll see how you did at the end.")
 }
 
-test "Esc starts over, but Alt and a pointing key doesn't" {
+test "Esc and Y start over, but Alt and a pointing key isn't Esc" {
   (bytes, survives) = each(("\x1b", false), ("\x1bz", true))
-  expect game_survives([bytes]) == survives
+  expect game_survives([bytes, "y"]) == survives
 }
 
 test "Ctrl with Q, C or Z doesn't leave a visitor at the shell" {

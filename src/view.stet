@@ -2,7 +2,7 @@
 import extra/term_ui as ui
 import extra/tui { Style }
 import ./flash
-import ./game { Game, Stage }
+import ./game { Game, Prompt, Stage }
 import ./keypad
 import ./maps
 import ./summary
@@ -23,9 +23,16 @@ pub fn show(edit game: Game, pace: Duration) {
   claim before Game.show_next_cue(_) { last ui.after(_, pace) returned true }
   claim Game.show_next_cue.calls.size <= 1
 
-  // Once a visitor has begun, only Y can lose their game or end the program.
-  claim carries_on(game, old game) or was_y_pressed()
-  claim before ui.quit() { old game.stage == :welcome or was_y_pressed() }
+  // Once a visitor has begun, only Y can lose their game or end the program, and only if that's
+  // what they were being asked about.
+  claim carries_on(game, old game) or (old game.prompt == :start_over and was_y_pressed())
+  claim before ui.quit() {
+    old game.stage == :welcome or (old game.prompt is some(:quit | :interrupt) and was_y_pressed())
+  }
+
+  // A prompt hides the stage, and the game stands still behind it unless Y is pressed.
+  claim before show_stage(shown) { shown.prompt is none }
+  claim old game.prompt is none or is_unmoved(game, old game) or was_y_pressed()
 
   ui.column(height: :fill, padding: (1, 0), () => {
     ui.row(() => {
@@ -35,24 +42,74 @@ pub fn show(edit game: Game, pace: Duration) {
     })
 
     ui.separator()
-    ui.column(height: :fill, () => show_stage(game))
+    ui.column(height: :fill, () => {
+      if game.prompt is some(prompt) {
+        centered(() => show_prompt(prompt))
+      } else {
+        show_stage(game)
+      }
+    })
+
     ui.separator()
-    ui.label(key_hints(game.stage), align: :center)
+    ui.label(
+      if game.prompt is none { key_hints(game.stage) } else { "Y: yes    N: no" },
+      align: :center,
+    )
   })
 
-  if game.stage is :watching(_, cue) and ui.after("cue {cue}", pace) { game.show_next_cue() }
+  // A prompt drops the timer, so the flash that it hid gets its whole time again.
+  if game.prompt is none and game.stage is :watching(_, cue) and ui.after("cue {cue}", pace) {
+    game.show_next_cue()
+  }
+
   if keypad.pressed() is some(way) { game.point(way, ui.elapsed()) }
+  if game.prompt is none { handle_stage_keys(edit game) } else { handle_prompt_keys(edit game) }
+  _ = ui.is_pressed(:char('z'), mods: :ctrl)  // Otherwise the library would suspend the program.
+}
+
+fn handle_stage_keys(edit game: Game) {
+  proved require game.prompt is none
+
   if ui.is_pressed(:char(' ')) or ui.is_pressed(:enter) { game.go_on() }
   if ui.is_pressed(:right) { game.turn_page(1) }
   if ui.is_pressed(:left) { game.turn_page(-1) }
-  if ui.is_pressed(:escape) { game.start_over() }
-  if ui.is_pressed(:char('q'), mods: :ctrl) { ui.quit() }
+  if game.stage == :welcome {
+    // Here Ctrl-C is left to the library, which ends the program.
+    if ui.is_pressed(:char('q'), mods: :ctrl) { ui.quit() }
+  } else if ui.is_pressed(:escape) {
+    game.ask(:start_over)
+  } else if ui.is_pressed(:char('q'), mods: :ctrl) {
+    game.ask(:quit)
+  } else if ui.is_pressed(:char('c'), mods: :ctrl) {
+    game.ask(:interrupt)
+  }
+}
+
+fn handle_prompt_keys(edit game: Game) {
+  if ui.is_pressed(:char('y')) or ui.is_pressed(:char('Y')) {
+    // Quitting leaves the prompt in place, for main to choose the exit code by.
+    if game.prompt == :start_over { game.start_over() } else { ui.quit() }
+  } else if ui.is_pressed(:char('n'))
+      or ui.is_pressed(:char('N'))
+      or ui.is_pressed(:char(' '))
+      or ui.is_pressed(:enter)
+      or ui.is_pressed(:escape) {
+    game.go_back()
+  }
+
+  _ = ui.is_pressed(:char('c'), mods: :ctrl)  // Otherwise the library would end the program.
 }
 
 spec fn carries_on(game: Game, before: Game) -> Bool {
   (game.stage != :welcome or before.stage == :welcome)
     and game.rounds.size >= before.rounds.size
     and game.rounds[..before.rounds.size] == before.rounds
+}
+
+spec fn is_unmoved(game: Game, before: Game) -> Bool {
+  game.stage == before.stage
+    and game.rounds == before.rounds
+    and game.is_practice == before.is_practice
 }
 
 spec fn was_y_pressed() -> Bool {
@@ -98,6 +155,13 @@ fn show_stage(game: Game) {
     :summary => centered(() => summary.show(game.rounds))
     :reviewing(round) => maps.show(game.rounds[round], judge(game.rounds))
   }
+}
+
+fn show_prompt(prompt: Prompt) {
+  action = if prompt == :start_over { "start over" } else { "quit" }
+  ui.text("Do you want to {action}?", style: heading, align: :center)
+  ui.text("This game will be lost.", align: :center)
+  ui.text("Press Y to {action}. Press N, Space, Enter or Esc to go back.", align: :center)
 }
 
 // A held key doesn't count, so the player is told why, until it has come up.

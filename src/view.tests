@@ -4,6 +4,8 @@ import ./walkers { Question, Walker }
 
 const pace = 2s
 const escape = "\x1b"
+const ctrl_c = "\x03"
+const ctrl_q = "\x11"
 const right_arrow = "\x1b[C"
 const left_arrow = "\x1b[D"
 
@@ -252,6 +254,7 @@ test "starting over in mid-flash gives the new walk's first cue its whole time" 
   _ = visit.press(" ")
   _ = visit.wait(pace - 1ms)
   _ = visit.press(escape)
+  _ = visit.press("y")
   _ = visit.press(" ")
   expect visit.wait(pace - 1ms).contains("You set off from home")
   expect visit.wait(1ms).contains("Walk 4 strides")
@@ -347,13 +350,14 @@ test "Esc alone doesn't wipe nine answers" {
   expect visit.game.rounds.size == 9
 }
 
-test "Esc makes way for the next visitor" {
+test "Esc and Y make way for the next visitor" {
   var visit = ready_visit()
   _ = visit.play_like(:mirrored)
-  expect visit.press(escape).contains("Space: start") and visit.game.rounds.is_empty()
+  _ = visit.press(escape)
+  expect visit.press("y").contains("Space: start") and visit.game.rounds.is_empty()
 }
 
-test "Esc works in a walk, at its question, between walks and among the maps too" {
+test "Esc and Y work in a walk, at its question, between walks and among the maps too" {
   var visit = ready_visit()
   match each(0..4) {
     0 => _ = visit.press(" ")
@@ -368,7 +372,30 @@ test "Esc works in a walk, at its question, between walks and among the maps too
     }
   }
 
-  expect visit.press(escape).contains("Space: start") and visit.game.rounds.is_empty()
+  _ = visit.press(escape)
+  expect visit.press("y").contains("Space: start") and visit.game.rounds.is_empty()
+}
+
+test "a walk stands still behind a prompt, and its flash then gets its whole time again" {
+  var visit = Visit.new()
+  _ = visit.press(" ")
+  for _ in 0..2 { _ = visit.wait(pace) }
+  turn = visit.wait(1500ms)
+  expect turn.contains("Turn right 90°")
+  prompt = visit.press(each(escape, ctrl_q, ctrl_c))
+  expect not prompt.contains("Turn") and visit.wait(each(0s, 100ms, 20s)) == prompt
+  expect visit.press("n") == turn and visit.wait(1999ms) == turn
+  expect visit.wait(1ms).contains("Walk 4 strides")
+  expect visit.wait(1999ms).contains("Walk 4 strides")
+  expect visit.wait(1ms).contains("Which way is home?")
+}
+
+test "it does so even if the prompt was answered before it could be drawn" {
+  var visit = Visit.new()
+  house = visit.press(" ")
+  _ = visit.wait(1500ms)
+  expect visit.press(ctrl_q + "n") == house and visit.wait(1999ms) == house
+  expect visit.wait(1ms).contains("Walk 4 strides")
 }
 
 test "a game can be played on a screen of any size" (columns: u8, rows: u8) {

@@ -41,7 +41,11 @@ fn main() {
 
   terminal.add(" ".bytes)
   wait_for(terminal, edit screen, "What you seemed to imagine")
-  terminal.add("\x11".bytes)
+
+  // Ctrl-Z mustn't suspend it, or Ctrl-Q would go unread.
+  terminal.add("\x1a\x11".bytes)
+  wait_for(terminal, edit screen, "Do you want to quit?")
+  terminal.add("y".bytes)
 
   // Read to the end, since it can't end while the terminal's buffer is full.
   while tasks.limit_waits(10s, () => terminal.next()) is not none {}
