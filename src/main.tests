@@ -120,6 +120,35 @@ test "Ctrl-C isn't a success" {
   expect main() == 130
 }
 
+test "on the welcome screen, Ctrl-Q quits at once" { expect run_with_keys(["\x11"]) == 0 }
+
+test "the key that brought up the prompt decides the exit code" {
+  (keys, exit_code) = each(
+    ("\x03\x03y", 130),
+    ("\x03\x11Y", 130),
+    ("\x11y", 0),
+    ("\x11\x03y", 0),
+    ("\x03n\x11y", 0),
+    ("\x03n\x1by\x11", 0),
+    ("\x11n\x1by\x03", 130),
+  )
+  after_one_answer = " c x{keys}".char_list().map(key => "{key}")
+  expect run_with_keys(after_one_answer.map(key => key[..])) == exit_code
+  expect Stdin.scheduled.is_empty()
+}
+
+test "a signal or a hang-up ends the program even at a prompt" {
+  signal: unix.SignalKind = each(:term, :int, :hup)
+  Signals.after(1m, signal)
+  _ = run_with_keys([" ", "c", " ", "x", each("\x1b", "\x11", "\x03")])
+  expect Stdout.out.contains("This game will be lost.") and Signals.exit_signal == signal
+}
+
+test "Ctrl-C is caught even if the screen has no room for the prompt" {
+  (Terminal.columns, Terminal.rows) = (1, 1)
+  expect run_with_keys([" ", "\x03", "\x03", "\x1a", "n", "\x11", "y"]) == 0
+}
+
 test "the terminal is put back after SIGTERM" {
   run_as_written()  // If the signal were lost, the program would rightly keep running.
   Signals.after(1s, :term)

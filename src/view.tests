@@ -6,6 +6,7 @@ const pace = 2s
 const escape = "\x1b"
 const ctrl_c = "\x03"
 const ctrl_q = "\x11"
+const ctrl_z = "\x1a"
 const right_arrow = "\x1b[C"
 const left_arrow = "\x1b[D"
 
@@ -376,6 +377,111 @@ test "Esc and Y work in a walk, at its question, between walks and among the map
   expect visit.press("y").contains("Space: start") and visit.game.rounds.is_empty()
 }
 
+// Every screen but the welcome.
+type Place = walk | practice_map | question | rest | summary | third_map
+
+fn visit_at(place: Place) -> Visit {
+  var visit = if place == :walk { Visit.new() } else { ready_visit() }
+  match place {
+    :walk => _ = visit.press(" ")
+    :practice_map => {}
+    :question => _ = visit.watch()
+    :rest => _ = visit.answer("W")
+    :summary | :third_map => _ = visit.play_like(:mirrored)
+  }
+
+  if place == :third_map { expect visit.press("   ").contains("Map 3 of 10") }
+  visit
+}
+
+test "a prompt says what's at stake and which keys answer it, and shows nothing else" {
+  var visit = visit_at(each(Place.all))
+  (key, action) = each((escape, "start over"), (ctrl_q, "quit"), (ctrl_c, "quit"))
+  lines = visit.press(key).lines()[1..].map(line => "{line.trim()}")
+  expect lines.filter(line => not line.is_empty() and not line.starts_with("──")) == [
+    "Do you want to {action}?",
+    "This game will be lost.",
+    "Press Y to {action}. Press N, Space, Enter or Esc to go back.",
+    "Y: yes    N: no",
+  ]
+}
+
+test "Y in either case does what the prompt asked about" {
+  var visit = visit_at(each(Place.all))
+  key = each(escape, ctrl_q, ctrl_c)
+  _ = visit.press(key)
+  expect not visit.session.has_quit()
+  _ = visit.press(each("y", "Y"))
+  expect visit.session.has_quit() == (key != escape)
+  expect (visit.game.stage == :welcome) == (key == escape)
+}
+
+test "N, Space, Enter and Esc go back, and do nothing more" {
+  var visit = visit_at(each(Place.all))
+  screen = visit.screen()
+  before = copy visit.game
+  for opener in [escape, ctrl_q, ctrl_c] {
+    for key in ["n", "N", " ", "\r", escape] {
+      expect visit.press(opener) != screen
+      expect visit.press(key) == screen and not visit.session.has_quit()
+      expect visit.game.stage == before.stage and visit.game.rounds == before.rounds
+    }
+  }
+}
+
+test "every other key leaves the prompt up" {
+  var visit = visit_at(each(Place.all))
+  prompt = visit.press(each(escape, ctrl_q, ctrl_c))
+  before = copy visit.game
+  typed = List.filled_by(128, code => "{Char(u8(code))}")
+  for key in typed + [left_arrow, right_arrow, "\x1by", "\x1bn"] {
+    if key is "y" | "Y" | "n" | "N" | " " | "\r" | "\x1b" { continue }
+    expect visit.press(key) == prompt and not visit.session.has_quit()
+    expect visit.game.prompt == before.prompt
+  }
+}
+
+test "Ctrl-Z does nothing, and nor does Esc on the welcome screen" {
+  var newcomer = Visit.new()
+  welcome_screen = newcomer.screen()
+  expect newcomer.press(ctrl_z) == welcome_screen and newcomer.press(escape) == welcome_screen
+
+  var visit = visit_at(each(Place.all))
+  screen = visit.screen()
+  expect visit.press(ctrl_z) == screen
+}
+
+test "a game with slips in it ends as it would have without them" {
+  var visit = ready_visit(seed: 7)
+  _ = visit.answer("EQ")
+  _ = visit.watch()
+  for key in [escape, "X"] { _ = visit.press(key) }
+  expect visit.press("N").contains("Which way is home?") and visit.game.rounds.size == 2
+  _ = visit.press("A")
+  _ = visit.answer("ZWWWWW")
+  for key in [ctrl_z, escape] { _ = visit.press(key) }
+  expect visit.press(" ").contains("9 of 10 done") and visit.game.stage == :resting
+  screen = visit.answer("W")
+  expect scores_on(screen) == [5, 0, 0, 1] and screen.contains("someone who navigates accurately.")
+}
+
+test "a key that's held from a prompt into the question isn't its answer" (hold: Hold) {
+  var visit = visit_at(:question)
+  key = letters[hold.way.eighths()]
+  _ = visit.press(escape)
+  _ = visit.press(key)
+  expect visit.press("n").contains("Let go of the key")
+  _ = visit.wait(Duration.from_ms(hold.first_repeat))
+  for _ in 0..40 {
+    expect visit.press(key).contains("Let go of the key")
+    _ = visit.wait(Duration.from_ms(hold.later_repeats))
+  }
+
+  _ = visit.wait(1s)
+  _ = visit.press(key)
+  expect visit.game.rounds.map(round => round.pointed) == [hold.way]
+}
+
 test "a walk stands still behind a prompt, and its flash then gets its whole time again" {
   var visit = Visit.new()
   _ = visit.press(" ")
@@ -396,6 +502,48 @@ test "it does so even if the prompt was answered before it could be drawn" {
   _ = visit.wait(1500ms)
   expect visit.press(ctrl_q + "n") == house and visit.wait(1999ms) == house
   expect visit.wait(1ms).contains("Walk 4 strides")
+}
+
+// A prompt that comes so many milliseconds into what's on the screen, and stays for so many.
+data Pause { after: PauseTime, lasts: PauseTime }
+
+type PauseTime = Int where 0 <= it <= 3000
+
+test "wherever prompts fall, each flash gets its whole time, in order" (pauses: List<Pause>) {
+  var undisturbed = Visit.new(), flashes = List<Text>()
+  flashes.push(undisturbed.press(" "))
+  for _ in 1..4 { flashes.push(undisturbed.wait(pace)) }
+
+  var visit = Visit.new(), seen = List<Text>()
+  var screen = visit.press(" ")
+  for pause in pauses {
+    if visit.game.stage is not :watching(_, _) { break }
+
+    // Nothing is drawn in between, so the timer may fall due together with the key.
+    visit.session.advance(Duration.from_ms(pause.after))
+    _ = visit.press(escape)
+    visit.session.advance(Duration.from_ms(pause.lasts))
+    next = visit.press("n")
+    if next != screen and Duration.from_ms(pause.after) >= pace { seen.push(screen) }
+    screen = next
+  }
+
+  while visit.game.stage is :watching(_, _) {
+    if visit.wait(pace - 1ms) == screen { seen.push(screen) }
+    screen = visit.wait(1ms)
+  }
+
+  expect seen == flashes
+}
+
+test "after starting over from a map, the next game has none of these answers" {
+  var visit = visit_at(:third_map)
+  _ = visit.press(escape)
+  expect visit.press("\r").contains("Map 3 of 10")
+  _ = visit.press(escape)
+  expect visit.press("Y").contains("Space: start")
+  expect visit.answer("CW").contains("1 of 10 done")
+  expect visit.game.rounds.map(round => round.pointed) == [:ahead]
 }
 
 test "a game can be played on a screen of any size" (columns: u8, rows: u8) {
