@@ -79,6 +79,22 @@ test "the practice walk is followed at once by its map" {
   expect visit.press(" ").contains("Walk 1 of 10")
 }
 
+test "the practice walk opens with the whole house, above its caption" {
+  var visit = Visit.new()
+  lines = visit.press(" ").lines().map(line => "{line}")
+  caption = lines.find_where(line => line.contains("You set off")) else panic("there's no caption")
+  expect lines[caption - 7..=caption].map(line => line.trim_prefix(" ".repeat(29))) == [
+    "         ▄██▄",
+    "       ▄██████▄",
+    "     ▄██████████▄",
+    "       ███▀▀███",
+    "       ███  ███",
+    "",
+    "",
+    "You set off from home",
+  ]
+}
+
 test "a walk is flashed one cue at a time, each for the whole pace" {
   var visit = ready_visit()
   expect visit.press(" ").contains("You set off from home")
