@@ -1,16 +1,7 @@
 # Notes
 
 ## Open questions
-- **How near a boundary is "near"?** Here home has to lie within a slope of 1 in 4 (about 14°) of a
-  key's direction, which leaves over 8° to the boundary, and at least 2 strides that way.
-- **How strong is each habit?** One walker stands for each. They feel two thirds of every turn,
-  remember only the last two legs, or mirror every turn. The lab may have better figures.
-  Only an exact key counts toward a walker, so another strength can be missed or misnamed. In 500
-  simulated games each, a steady player who felt 80% of every turn was told "no pattern" in 40% of
-  them, and one who felt 30% was told only "forgets early legs" in 30%. One who remembered three
-  legs was always "accurate". Several walkers for each habit would find more, and flag more guessers.
-- **Should the walks be gentler on small errors?** Those that best separate the walkers also magnify
-  a small slip. A steady player who felt 90% of every turn got fewer than four right in 55% of games.
+None.
 
 ## Rules that must always hold
 1. The answer that's marked right is where home really is, from the way I'm facing at the end.
@@ -29,6 +20,12 @@
 ## Other rules
 - The first six walks have three legs, and the last four have four. A leg is 1 to 6 strides, and a
   turn is 45°, 90° or 135°, with at most one of 135° in a walk.
+- Home has to lie within a slope of 1 in 4 (about 14°) of a key's direction, which leaves over 8° to
+  the boundary between answers, and at least 2 strides that way.
+- One walker stands for each habit. They feel two thirds of every turn, remember only the last two
+  legs, or mirror every turn. Only an exact key counts toward a walker's score.
+- The walks that are picked are those that best separate the walkers, though they also magnify a
+  small slip. Where it can, the picker avoids having a walker give the same answer a fourth time.
 - A walk isn't used if a mistaken walker would be unsure too: within 1.5 strides of home, or over
   19° from every key.
 - The last pointing key that went down during a walk or a prompt doesn't count until it has been

@@ -7,6 +7,9 @@ Your answers are compared with four imaginary walkers. One is accurate, one unde
 one forgets early legs and one confuses left and right. Each new walk is picked to separate the
 walkers who still fit your answers.
 
+Each habit is looked for at one strength, so a much weaker or stronger one can be missed or taken
+for another, and a small steady error can cost many right answers.
+
 ## Running it
     stet build
     tmp/main
@@ -69,9 +72,10 @@ never panics or that the search for a walk ends.
   scale and have home where their captions say, with a dotted line to it.
 - That a key held into the question isn't its answer, at the usual repeat rates, and that the next
   key to go down is.
-- That no control key ends a game unasked, even with Alt, and that a flash gets its whole time again
-  after a prompt.
+- That no control key ends a game unasked, even with Alt.
+- The prompts: their words, which keys bring them up and which go back, that a flash then gets its
+  whole time again, the exit codes, and that a signal still ends the program.
 - That `--seed` and `--pace` work, that a seed's walks don't change from one version to the next,
   and that the terminal is put back.
 
-The game hasn't been tried on real visitors. NOTES.md has the choices that the lab may want to change.
+The game hasn't been tried on real visitors. NOTES.md has the rest of its rules.
