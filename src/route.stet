@@ -53,6 +53,12 @@ pub fn Route.of(legs: [FeltLeg]) -> Route {
 
 pub fn Route.home(self) -> Point { @corners[@corners.size - 1] }
 
+// Returns this route turned clockwise about the walker, by so many eighths of a full turn.
+pub fn Route.turned(self, eighths: Int) -> Route {
+  swing = 45.0 * F64(eighths)
+  Route { corners: @corners.map(corner => Point.at(corner.distance(), corner.degrees() + swing)) }
+}
+
 // Returns the answer of someone who believes in this route, or none if they'd be unsure.
 pub fn Route.way_home(self) -> Direction? {
   home = @home()

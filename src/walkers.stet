@@ -2,7 +2,7 @@
 import ./direction { Direction }
 import ./home
 import ./route { FeltLeg, Route }
-import ./walk { Walk }
+import ./walk { Leg, Walk }
 
 const felt_share_of_turn = 2.0 / 3.0
 const remembered_legs = 2
@@ -11,13 +11,16 @@ pub type Walker = accurate | underturning | forgetful | mirrored
 
 // Returns the route that this walker believes they took.
 pub fn Walker.imagine(self, walk: Walk) -> Route {
-  (legs, turn_factor) = match self {
-    :accurate => (walk[..], 1.0)
-    :underturning => (walk[..], felt_share_of_turn)
-    :forgetful => (walk.last_items(remembered_legs), 1.0)
-    :mirrored => (walk[..], -1.0)
+  match self {
+    :accurate => felt_route(walk, 1.0)
+    :underturning => felt_route(walk, felt_share_of_turn)
+    :forgetful => felt_route(walk.last_items(remembered_legs), 1.0)
+    :mirrored => felt_route(walk, -1.0)
   }
+}
 
+// Returns the route of these legs, for someone who feels each turn at so many times its size.
+pub fn felt_route(legs: [Leg], turn_factor: F64) -> Route {
   Route.of(legs.map(leg => FeltLeg {
     degrees: 45.0 * F64(leg.turn) * turn_factor,
     strides: F64(leg.strides),

@@ -1,4 +1,5 @@
 import ./helpers { for_each_walk, telling_question, walk_of }
+import ./hunches { Hunch }
 import ./route { Point }
 
 fn is_near(point: Point, right: F64, ahead: F64) -> Bool {
@@ -37,16 +38,26 @@ test "the route that's drawn as true agrees with the exact answer" (walk: Walk) 
 data Sketch { corners: List<(F64, F64)>, heading: F64 }
 
 fn Sketch.of(walk: Walk, walker: Walker) -> Sketch {
-  var corners: List<(F64, F64)> = [(0.0, 0.0)], east = 0.0, north = 0.0, heading = 0.0
-  for at, leg in walk {
-    if walker == :forgetful and at < walk.size - 2 { continue }
-    degrees = match walker {
-      :accurate | :forgetful => 45 * leg.turn
-      :underturning => 30 * leg.turn
-      :mirrored => -45 * leg.turn
-    }
+  match walker {
+    :accurate => Sketch.of_legs(walk, 45.0)
+    :underturning => Sketch.of_legs(walk, 30.0)
+    :forgetful => Sketch.of_legs(walk[walk.size - 2..], 45.0)
+    :mirrored => Sketch.of_legs(walk, -45.0)
+  }
+}
 
-    heading += F64(degrees).to_radians()
+fn Sketch.of_hunch(walk: Walk, hunch: Hunch) -> Sketch {
+  var sketch = Sketch.of_legs(walk, [45.0, 45.0, 15.0, 22.5, 37.5, 52.5, 60.0, 67.5][Int(hunch)])
+  if hunch == :faces_first_leg { sketch.heading = 0.0 }
+  if hunch == :points_away { sketch.heading += 180.0.to_radians() }
+  sketch
+}
+
+// Each 45° of a turn is felt as so many degrees.
+fn Sketch.of_legs(legs: [Leg], degrees: F64) -> Sketch {
+  var corners: List<(F64, F64)> = [(0.0, 0.0)], east = 0.0, north = 0.0, heading = 0.0
+  for leg in legs {
+    heading += (degrees * F64(leg.turn)).to_radians()
     east += F64(leg.strides) * heading.sin()
     north += F64(leg.strides) * heading.cos()
     corners.push((east, north))
@@ -74,18 +85,19 @@ fn Sketch.answer(self) -> Direction? {
   Direction.all[(try key.to_int()).floor_mod(8)]
 }
 
+fn Sketch.check_route(self, route: Route) {
+  corners = route.corners.reversed()
+  expect corners.size == @corners.size
+  for at, corner in corners {
+    (right, ahead) = @seen_from_end(at)
+    expect is_near(corner, right, ahead)
+  }
+}
+
 test "on every walk, each walker imagines the route that the model sketches" {
   set_time_limit(120s)
   walker = each(Walker.all)
-  for_each_walk(each(2, 3, 4), walk => {
-    sketch = Sketch.of(walk, walker)
-    corners = walker.imagine(walk).corners.reversed()
-    expect corners.size == sketch.corners.size
-    for at, corner in corners {
-      (right, ahead) = sketch.seen_from_end(at)
-      expect is_near(corner, right, ahead)
-    }
-  })
+  for_each_walk(each(2, 3, 4), walk => Sketch.of(walk, walker).check_route(walker.imagine(walk)))
 }
 
 test "a walk is a question just if all four walkers are sure, and it has the model's answers" {
@@ -97,5 +109,20 @@ test "a walk is a question just if all four walkers are sure, and it has the mod
     } else {
       expect modeled.size < 4 or home.direction_after(walk) is none
     }
+  })
+}
+
+test "on every question, each hunch has the model's route and answer, or is unsure as it is" {
+  set_time_limit(120s)
+  for_each_walk(each(3, 4), walk => {
+    question = Question.of(walk) else return
+    for hunch in Hunch.all {
+      sketch = Sketch.of_hunch(walk, hunch)
+      sketch.check_route(hunch.imagine(walk))
+      expect hunch.answer(question) == sketch.answer()
+    }
+
+    expect Hunch.faces_first_leg.answer(question) is not none
+    expect Hunch.points_away.answer(question)?.steps_to(question.right_answer) == 4
   })
 }
