@@ -1,4 +1,8 @@
 // Shared by the tests of several modules.
+import random
+import ./direction { Direction }
+import ./picker
+import ./verdict { Round }
 import ./walk { Leg, Strides, Turn, Walk }
 import ./walkers { Question, Walker }
 
@@ -9,6 +13,17 @@ pub fn walk_of(legs: [(Turn, Strides)]) -> Walk {
 // The accurate walker answers →, the underturning ↘, the forgetful ↓ and the mirrored ←.
 pub fn telling_question() -> Question {
   Question.of(walk_of([(0, 6), (2, 1), (1, 3)])) else panic("it has no clear answer")
+}
+
+// The rounds that the first visitor plays with this seed, if they answer with these letters.
+pub fn rounds_of(seed: Int, keys: Str) -> List<Round> {
+  var rng = random.new(seed), played = List<Round>()
+  for key in keys.bytes {
+    pointed = Direction.all["WEDCXZAQ".find(key) else panic("that key doesn't point")]
+    played.push(Round { question: picker.next_question(played, edit rng), pointed })
+  }
+
+  played
 }
 
 // Visits every walk of this many legs that turns between each leg and the next.

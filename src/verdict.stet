@@ -1,11 +1,14 @@
 // Compares a player's answers with the imaginary walkers', and says which habits to name.
 import ./direction { Direction }
+import ./hunches { Hunch }
 import ./walkers { Question, Walker }
 
 pub const rounds_per_game = 10
 
 // Someone who only guesses matches a given walker this often in under 0.5% of games.
 const min_matches = 5
+
+const min_matches_for_hunch = 4
 
 pub data Round { question: Question, pointed: Direction }
 
@@ -18,6 +21,44 @@ pub fn matches(rounds: [Round], walker: Walker) -> Size {
   claim result == rounds.count(round => round.pointed == round.question.answer_of(walker))
 
   rounds.count(round => round.is_predicted_by(walker))
+}
+
+pub fn Round.fits(self, hunch: Hunch) -> Bool { hunch.answer(@question) == @pointed }
+
+pub fn hunch_matches(rounds: [Round], hunch: Hunch) -> Size {
+  claim result == rounds.count(round => hunch.answer(round.question) == round.pointed)
+
+  rounds.count(round => round.fits(hunch))
+}
+
+// Only the first ten answers count, so the hunch can't change while it's being tested.
+pub fn hunch_from(rounds: [Round]) -> Hunch? {
+  claim match result {
+    some(hunch) => rounds.size >= 10
+      and is_first_best(rounds[..10], hunch)
+      and is_worth_testing(rounds[..10], hunch)
+    none => rounds.size < 10
+      or every hunch in Hunch.all { not is_worth_testing(rounds[..10], hunch) }
+  }
+
+  if rounds.size < rounds_per_game { return none }
+  first_ten = rounds[..rounds_per_game]
+  best = Hunch.all.min_by(hunch => -hunch_matches(first_ten, hunch)) else panic("there are eight")
+  score = hunch_matches(first_ten, best)
+  beats_the_four = Walker.all.all(walker => matches(first_ten, walker) < score)
+  if score >= min_matches_for_hunch and beats_the_four { best } else { none }
+}
+
+spec fn is_first_best(rounds: [Round], hunch: Hunch) -> Bool {
+  every other in Hunch.all {
+    hunch_matches(rounds, other) < hunch_matches(rounds, hunch)
+      or (hunch_matches(rounds, other) == hunch_matches(rounds, hunch) and Int(hunch) <= Int(other))
+  }
+}
+
+spec fn is_worth_testing(rounds: [Round], hunch: Hunch) -> Bool {
+  hunch_matches(rounds, hunch) >= 4
+    and every walker in Walker.all { matches(rounds, walker) < hunch_matches(rounds, hunch) }
 }
 
 // Several habits are named if they tie for the best fit.

@@ -1,4 +1,4 @@
-import ./helpers { telling_question }
+import ./helpers { rounds_of, telling_question }
 
 // Judges a game in which each walker predicted so many answers, and none predicted the rest.
 fn verdict_for(accurate: Size, underturning: Size, forgetful: Size, mirrored: Size) -> Verdict {
@@ -34,4 +34,35 @@ test "a few lucky matches aren't a habit" {
   expect verdict_for(0, 3, 3, 3) == :no_pattern
   expect verdict_for(0, 0, 0, 0) == :no_pattern
   expect judge([]) == :no_pattern
+}
+
+test "the hunch is the best of the eight, if it predicts four answers and beats the four walkers" {
+  (seed, keys, hunch, score) = each(
+    (7, "ZXZCCXCXCX", Hunch.faces_first_leg, 10),
+    (7, "XXXXXXXXXX", Hunch.faces_first_leg, 4),
+    (1, "CCZXADAACZ", Hunch.feels_half, 9),
+  )
+  rounds = rounds_of(seed, keys)
+  expect hunch_from(rounds) == hunch and hunch_matches(rounds, hunch) == score
+  expect hunch_from(rounds[..9]) is none
+}
+
+test "a walker who's unsure predicts no answer" {
+  question = rounds_of(1, "CC")[1].question
+  expect not Round { question, pointed: each(Direction.all) }.fits(:feels_half)
+}
+
+test "of hunches that tie, the earliest is chosen" {
+  rounds = rounds_of(2, "DZCZCAXDZC")
+  expect hunch_matches(rounds, :adds_sixth) == 6 and hunch_matches(rounds, :adds_third) == 6
+  expect hunch_from(rounds) == :adds_sixth
+}
+
+test "there's no hunch if the best only equals one of the four, or predicts three" {
+  (seed, keys, scores, best) =
+    each((4, "EQQADDZZXC", [5, 0, 1, 2], 5), (2, "WEEZDXXCWD", [0, 1, 1, 1], 3))
+  rounds = rounds_of(seed, keys)
+  expect Walker.all.map(walker => matches(rounds, walker)) == scores
+  expect Hunch.all.map(hunch => hunch_matches(rounds, hunch)).max() == best
+  expect hunch_from(rounds) is none
 }
