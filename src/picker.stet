@@ -1,11 +1,13 @@
-// Picks the next walk: one whose answer should say the most about which walker the player is like.
+// Picks the next walk: one whose answer should say the most about which walker the player is like,
+// or after the first ten, one that tests the hunch.
 import random { Rng }
 import ./direction { Direction }
-import ./verdict { Round, matches }
+import ./hunches { Hunch }
+import ./verdict { Round, matches, rounds_per_game }
 import ./walk { Leg, Turn, Walk, max_strides }
 import ./walkers { Question, Walker }
 
-// The first walks have three legs, and the rest have four.
+// The first walks have three legs, and the rest of the ten have four.
 const short_rounds = 6
 
 // The best of this many walks is asked. With far more, every game would get much the same ones.
@@ -13,6 +15,9 @@ const shortlist_size = 60
 
 // If it can, a game avoids having one walker give the same answer more often than this.
 const max_same_answers = 3
+
+// This keeps a player who leans on one key from bearing out a hunch.
+const max_same_hunch_answers = 2
 
 const turns: List<Turn> = [-3, -2, -1, 1, 2, 3]
 
@@ -55,6 +60,37 @@ fn draw_question(played: [Round], edit rng: Rng) -> Question {
       return question
     }
   }
+}
+
+// Every hunch has enough such walks for three keys or more, whichever were played, so one always
+// fits. Some have just three keys, so there's no room for a stricter rule.
+pub fn next_test(hunch: Hunch, played: [Round], edit rng: Rng) -> Question {
+  require played.size >= rounds_per_game
+  claim is_good_test(result, hunch, played)
+
+  loop {
+    walk = random_walk(3, edit rng)
+    if not is_gentle(walk) { continue }
+    question = Question.of(walk) else continue
+    answer = hunch.answer(question) else continue
+    repeats = played[rounds_per_game..].count(round => hunch.answer(round.question) == answer)
+    if repeats < max_same_hunch_answers
+        and Walker.all.all(walker => question.answer_of(walker) != answer)
+        and played.all(round => round.question.walk != question.walk) {
+      return question
+    }
+  }
+}
+
+// The hunch is sure of an answer that none of the four gives, and that it has given at most once
+// since the tenth walk. The walk hasn't been asked before, and has the shape of a game's first.
+pub spec fn is_good_test(question: Question, hunch: Hunch, played: [Round]) -> Bool {
+  answer = hunch.answer(question) else return false
+  played.size >= 10
+    and played[10..].count(round => hunch.answer(round.question) == answer) <= 1
+    and every walker in Walker.all { question.answer_of(walker) != answer }
+    and has_shape_for(question.walk, 0)
+    and every round in played { round.question.walk != question.walk }
 }
 
 fn random_walk(leg_count: Size, edit rng: Rng) -> Walk {

@@ -1,9 +1,9 @@
 import codec
 import random
 import sha256
-import ./helpers { telling_question }
+import ./helpers { for_each_walk, telling_question }
 import ./route { FeltLeg, Route }
-import ./verdict { Verdict, judge, rounds_per_game }
+import ./verdict { Verdict, judge, rounds_per_game, rounds_with_test }
 
 fn play(seed: Int, answer: fn(Question) -> Direction) -> List<Round> {
   var rng = random.new(seed), played = List<Round>()
@@ -179,4 +179,33 @@ test "there are always walks left that split all four walkers" {
   }
 
   expect found.size > rounds_per_game
+}
+
+test "six new walks set a hunch apart from the four walkers" (seed: Int, hunch: Hunch) {
+  var rng = random.new(seed), played = play(seed, question => question.right_answer)
+  while played.size < rounds_with_test {
+    question = next_test(hunch, played, edit rng)
+    pointed = hunch.answer(question) else panic("the hunch is unsure")
+    expect question.walk.size == 3 and question.walk.count(leg => leg.turn is -3 | 3) <= 1
+    expect Walker.all.all(walker => question.answer_of(walker) != pointed)
+    played.push(Round { question, pointed })
+  }
+
+  expect Set.of(played.map(round => "{round.question.walk}")).size == 16
+  expect Direction.all.all(key => played[10..].count(round => round.pointed == key) <= 2)
+}
+
+test "every hunch has two walks left for each of three keys, whatever was played before" {
+  hunch = each(Hunch.all)
+  var walks_by_key = [0; 8]
+  for_each_walk(3, walk => {
+    question = Question.of(walk) else return
+    answer = hunch.answer(question) else return
+    if is_gentle(walk) and Walker.all.all(walker => question.answer_of(walker) != answer) {
+      walks_by_key[answer.eighths()] += 1
+    }
+  })
+
+  keys = walks_by_key.count(walks => walks - short_rounds >= max_same_hunch_answers)
+  expect keys * max_same_hunch_answers >= rounds_with_test - rounds_per_game
 }

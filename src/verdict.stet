@@ -5,6 +5,9 @@ import ./walkers { Question, Walker }
 
 pub const rounds_per_game = 10
 
+// A visitor who agrees to test a hunch plays six more.
+pub const rounds_with_test = 16
+
 // Someone who only guesses matches a given walker this often in under 0.5% of games.
 const min_matches = 5
 
