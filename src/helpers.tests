@@ -1,8 +1,9 @@
 // Shared by the tests of several modules.
 import random
 import ./direction { Direction }
+import ./hunches { Hunch }
 import ./picker
-import ./verdict { Round }
+import ./verdict { Round, hunch_from }
 import ./walk { Leg, Strides, Turn, Walk }
 import ./walkers { Question, Walker }
 
@@ -15,15 +16,30 @@ pub fn telling_question() -> Question {
   Question.of(walk_of([(0, 6), (2, 1), (1, 3)])) else panic("it has no clear answer")
 }
 
-// The rounds that the first visitor plays with this seed, if they answer with these letters.
-pub fn rounds_of(seed: Int, keys: Str) -> List<Round> {
+// The rounds that the first visitor plays with this seed, if they answer with these letters. Any
+// that test the hunch follow, and are answered as `answer_like` says.
+pub fn rounds_of(seed: Int, keys: Str, initials: Str = "") -> List<Round> {
   var rng = random.new(seed), played = List<Round>()
   for key in keys.bytes {
     pointed = Direction.all["WEDCXZAQ".find(key) else panic("that key doesn't point")]
     played.push(Round { question: picker.next_question(played, edit rng), pointed })
   }
 
+  for initial in initials.chars {
+    hunch = hunch_from(played) else panic("there's no hunch")
+    question = picker.next_test(hunch, played, edit rng)
+    played.push(Round { question, pointed: answer_like(initial, question, hunch) })
+  }
+
   played
+}
+
+// The answer of the hunch for an h, of the walker with that initial, or of none of them for a dash.
+pub fn answer_like(initial: Char, question: Question, hunch: Hunch) -> Direction {
+  var answers = Walker.all.map(walker => question.answer_of(walker))
+  answers.push(hunch.answer(question) else panic("the hunch is unsure"))
+  answers.extend(Direction.all.filter(key => not answers.has(key)))
+  answers["aufmh-".char_list().find(initial) else panic("that's nobody's initial")]
 }
 
 // Visits every walk of this many legs that turns between each leg and the next.

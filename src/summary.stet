@@ -1,8 +1,11 @@
 // The screen that gives the verdict, and the scores behind it.
 import extra/term_ui as ui
 import extra/tui { Run, Style }
-import ./verdict { Round, Verdict, judge, matches }
+import ./hunches { Hunch }
+import ./verdict { Round, Trial, Verdict, hunch_matches, judge, matches, rounds_per_game }
 import ./walkers { Walker }
+
+const muted = Style { dim: true }
 
 table description(walker: Walker) -> Str {
   :accurate     => "navigates accurately"
@@ -18,58 +21,104 @@ table explanation(walker: Walker) -> Str {
   :mirrored     => "The walk keeps its shape, but is flipped as if in a mirror."
 }
 
+table hunch_description(hunch: Hunch) -> Str {
+  :faces_first_leg   => "still faces the way they set off"
+  :points_away       => "points away from home"
+  :feels_third       => "feels a third of each turn"
+  :feels_half        => "feels half of each turn"
+  :feels_five_sixths => "feels five sixths of each turn"
+  :adds_sixth        => "adds a sixth to each turn"
+  :adds_third        => "adds a third to each turn"
+  :adds_half         => "adds half to each turn"
+}
+
+table hunch_explanation(hunch: Hunch) -> Str {
+  :faces_first_leg   => "You know where home is, but point as if facing along the first leg."
+  :points_away       => "You find the line to home, but point the opposite way along it."
+  :feels_third       => "A turn of 90° feels like 30°, so the walk seems nearly straight."
+  :feels_half        => "A turn of 90° feels like 45°, so the walk seems much straighter."
+  :feels_five_sixths => "A turn of 90° feels like 75°, so the walk seems a little straighter."
+  :adds_sixth        => "A turn of 90° feels like 105°, so the corners seem a little sharper."
+  :adds_third        => "A turn of 90° feels like 120°, so the corners seem sharper."
+  :adds_half         => "A turn of 90° feels like 135°, so the corners seem much sharper."
+}
+
 pub fn show(rounds: [Round]) {
   result = judge(rounds)
+  trial = Trial.of(rounds)
   ui.text(
     "You pointed home on {matches(rounds, :accurate)} of {rounds.size} walks.",
     align: :center,
   )
   ui.column(() => {
     ui.text(headline(result), style: Style { color: :yellow, bold: true }, align: :center)
-    for line in details(result) { ui.text(line, align: :center) }
+    for line in details(result, rounds) { ui.text(line, align: :center) }
   })
 
   ui.column(() => {
     ui.text("Your answers matched an imaginary walker who…", align: :center)
     ui.label("")
-    for walker in Walker.all { show_score(rounds, walker) }
+    show_scores(rounds, trial?.hunch)
   })
 
-  ui.text("Ten walks give a hint, not a diagnosis.", style: Style { dim: true }, align: :center)
+  if trial is some(tested) { ui.text(outcome(tested), align: :center) }
+  count = if trial is none { "Ten" } else { "Sixteen" }
+  ui.text("{count} walks give a hint, not a diagnosis.", style: muted, align: :center)
 }
 
 fn headline(result: Verdict) -> Text {
   match result {
     :habits(named) => "You point like someone who {named.map(description).join(", or who ")}."
+    :hunch(hunch) => "You point like someone who {hunch_description(hunch)}."
     :accurate => "You point like someone who {description(:accurate)}."
     :no_pattern => "You have a sense of direction all your own."
   }
 }
 
-fn details(result: Verdict) -> List<Str> {
+fn details(result: Verdict, rounds: [Round]) -> List<Str> {
   match result {
     :habits(named) => named.map(explanation)
+    :hunch(hunch) => [hunch_explanation(hunch)]
+    :accurate if hunch_outscores_accuracy(rounds) => [
+      "Only our hunch explains your answers better, and it failed its test.",
+    ]
     :accurate => [explanation(:accurate)]
     :no_pattern => ["None of our walkers matched you often enough to rule out luck."]
   }
 }
 
-// There's a mark for each walk, which is filled if the walker gave the player's answer.
-fn show_score(rounds: [Round], walker: Walker) {
-  var runs: List<Run> = [Run { text: description(walker).pad_end(25) }]
-  for round in rounds {
-    runs.push(
-      if round.is_predicted_by(walker) {
-        Run {
-          text: "● ",
-          style: Style { color: if walker == :accurate { :cyan } else { :yellow } },
-        }
-      } else {
-        Run { text: "· ", style: Style { dim: true } }
-      }
-    )
+fn hunch_outscores_accuracy(rounds: [Round]) -> Bool {
+  trial = Trial.of(rounds) else return false
+  hunch_matches(rounds, trial.hunch) > matches(rounds, :accurate)
+}
+
+fn outcome(trial: Trial) -> Text {
+  ending = if trial.is_borne_out() { "it's borne out" } else { "it isn't borne out" }
+  "Our hunch (last row) predicted {trial.predicted} of 6 new answers, so {ending}."
+}
+
+fn show_scores(rounds: [Round], tested: Hunch?) {
+  width = if tested is none { 25 } else { 34 }  // The longest description, and a gap.
+  for walker in Walker.all {
+    style = Style { color: if walker == :accurate { :cyan } else { :yellow } }
+    marks = rounds.map(round => round.is_predicted_by(walker))
+    show_score(description(walker).pad_end(width), marks, style)
   }
 
-  runs.push(Run { text: "{matches(rounds, walker)}".pad_start(3) })
+  if tested is some(hunch) {
+    marks = rounds.map(round => round.fits(hunch))
+    show_score(hunch_description(hunch).pad_end(width), marks, Style { color: :yellow })
+  }
+}
+
+// There's a mark for each walk, which is filled if the walker gave the player's answer.
+fn show_score(label: Str, marks: [Bool], style: Style) {
+  var runs: List<Run> = [Run { text: label }]
+  for at, is_filled in marks {
+    if at == rounds_per_game { runs.push(Run { text: "│ ", style: muted }) }
+    runs.push(if is_filled { Run { text: "● ", style } } else { Run { text: "· ", style: muted } })
+  }
+
+  runs.push(Run { text: "{marks.count(is_filled => is_filled)}".pad_start(3) })
   ui.styled_text(runs, wraps: false, align: :center)
 }

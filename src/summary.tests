@@ -1,5 +1,5 @@
 import ./direction { Direction }
-import ./helpers { telling_question, walk_of }
+import ./helpers { rounds_of, telling_question, walk_of }
 import ./walkers { Question }
 
 // Each letter is the initial of the walker whose answer the player gave, and a dash is nobody's.
@@ -98,4 +98,40 @@ test "a tie of three fits the screen, and an answer that two walkers gave is mar
     "confuses left and right  · · · · · ● ● ● ● ●   5",
     "Ten walks give a hint, not a diagnosis.",
   ]
+}
+
+test "a hunch that's borne out is named and explained, and has a fifth row" {
+  expect lines_for(rounds_of(7, "ZXZCCXCXCX", "hhh-hh")) == [
+    "You pointed home on 0 of 16 walks.",
+    "You point like someone who still faces the way they set off.",
+    "You know where home is, but point as if facing along the first leg.",
+    "Your answers matched an imaginary walker who…",
+    "navigates accurately              · · · · · · · · · · │ · · · · · ·   0",
+    "underestimates turns              · · ● ● · · · · · · │ · · · · · ·   2",
+    "forgets early legs                · · · · · ● · · · · │ · · · · · ·   1",
+    "confuses left and right           · · · · · · · · ● · │ · · · · · ·   1",
+    "still faces the way they set off  ● ● ● ● ● ● ● ● ● ● │ ● ● ● · ● ●  15",
+    "Our hunch (last row) predicted 5 of 6 new answers, so it's borne out.",
+    "Sixteen walks give a hint, not a diagnosis.",
+  ]
+}
+
+test "a hunch that isn't borne out still has its row" {
+  lines = lines_for(rounds_of(1, "CCZXADAACZ", "hhhuuu"))
+  expect lines[1] == "You point like someone who underestimates turns."
+  expect lines[8..10] == [
+    "feels half of each turn           ● · ● ● ● ● ● ● ● ● │ ● ● ● · · ·  12",
+    "Our hunch (last row) predicted 3 of 6 new answers, so it isn't borne out.",
+  ]
+}
+
+test "an accurate player isn't told that no habit fits better, above a row that does" {
+  lines = lines_for(rounds_of(2, "DAQWXZEEQX", "hhhaaa"))
+  expect lines[4].ends_with(" 8") and lines[8].ends_with(" 9")
+  expect lines[1..3] == [
+    "You point like someone who navigates accurately.",
+    "Only our hunch explains your answers better, and it failed its test.",
+  ]
+
+  expect lines_for(rounds_of(2, "DAQWXZEEQX", "hh-aaa"))[2].starts_with("No habit explains")
 }

@@ -8,10 +8,13 @@ pub const rounds_per_game = 10
 // A visitor who agrees to test a hunch plays six more.
 pub const rounds_with_test = 16
 
-// Someone who only guesses matches a given walker this often in under 0.5% of games.
-const min_matches = 5
-
 const min_matches_for_hunch = 4
+const min_matches_to_bear_out = 4
+
+// Someone who only guesses matches a given walker this often in under 0.5% of games.
+fn min_matches(rounds: [Round]) -> Size {
+  if rounds.size == rounds_with_test { 8 } else { 5 }
+}
 
 pub data Round { question: Question, pointed: Direction }
 
@@ -64,17 +67,33 @@ spec fn is_worth_testing(rounds: [Round], hunch: Hunch) -> Bool {
     and every walker in Walker.all { matches(rounds, walker) < hunch_matches(rounds, hunch) }
 }
 
+// A hunch, and how many of the six new answers it predicted.
+pub data Trial { hunch: Hunch, predicted: Size }
+
+// Returns none unless all six have been answered.
+pub fn Trial.of(rounds: [Round]) -> Trial? {
+  if rounds.size != rounds_with_test { return none }
+  hunch = try hunch_from(rounds)
+  Trial { hunch, predicted: hunch_matches(rounds[rounds_per_game..], hunch) }
+}
+
+pub fn Trial.is_borne_out(self) -> Bool { @predicted >= min_matches_to_bear_out }
+
 // Several habits are named if they tie for the best fit.
 fn is_named(rounds: [Round], habit: Walker) -> Bool {
   score = matches(rounds, habit)
   score > matches(rounds, :accurate)
-    and score >= min_matches
+    and score >= min_matches(rounds)
     and Walker.all.all(other => matches(rounds, other) <= score)
 }
 
-pub type Verdict = habits(List<Walker>) | accurate | no_pattern
+pub type Verdict = habits(List<Walker>) | hunch(Hunch) | accurate | no_pattern
 
 pub fn judge(rounds: [Round]) -> Verdict {
+  // A hunch is named just if it was chosen from the first ten answers alone, and then predicted at
+  // least four of the next six.
+  claim every hunch in Hunch.all { (result == :hunch(hunch)) == bears_out(rounds, hunch) }
+
   // A habit is named only when it predicts more answers than accurate navigation does.
   claim if result is :habits(named) {
     every habit in named {
@@ -85,52 +104,69 @@ pub fn judge(rounds: [Round]) -> Verdict {
 
   // A visitor is only told that they point like a walker who predicts at least half their answers.
   claim every walker in Walker.all {
-    if rounds.size == rounds_per_game and likens_to(result, walker) {
+    if rounds.size is 10 | 16 and likens_to(result, walker) {
       2 * rounds.count(round => round.pointed == round.question.answer_of(walker)) >= rounds.size
     }
   }
 
+  claim if result is :hunch(hunch) { 2 * hunch_matches(rounds, hunch) >= rounds.size }
+
   // Nobody who gets every answer right is told that they have a habit.
   claim if every round in rounds { round.pointed == round.question.right_answer } {
-    result is not :habits(_)
+    result is not :habits(_) | :hunch(_)
   }
 
-  // A habit that predicts enough answers, and more than any other walker, is the only one named.
+  // A habit that predicts enough answers, and more than any other walker, is the only one named,
+  // unless a hunch is.
   claim every habit in Walker.all {
-    if habit != :accurate and stands_out(rounds, habit) { result == :habits([habit]) }
+    if habit != :accurate and stands_out(rounds, habit) {
+      result == :habits([habit]) or result is :hunch(_)
+    }
   }
 
   // The habits that are named are just those that fit best, each once, and there's at least one.
-  // With none to name, it takes five right answers to be called accurate.
+  // With none to name, it takes five right answers to be called accurate, or eight of sixteen.
   claim match result {
     :habits(named) => named.size > 0 and every habit in Walker.all {
       named.count(each => each == habit) == if fits_best(rounds, habit) { 1 } else { 0 }
     }
-    :accurate => matches(rounds, :accurate) >= 5 and is_unbeaten(rounds, :accurate)
-    :no_pattern => every walker in Walker.all { matches(rounds, walker) < 5 }
+    :hunch(_) => true
+    :accurate => matches(rounds, :accurate) >= enough(rounds) and is_unbeaten(rounds, :accurate)
+    :no_pattern => every walker in Walker.all { matches(rounds, walker) < enough(rounds) }
   }
 
+  if Trial.of(rounds) is some(trial) and trial.is_borne_out() { return :hunch(trial.hunch) }
   named = Walker.all.filter(walker => is_named(rounds, walker))
   if not named.is_empty() { return :habits(named) }
-  if matches(rounds, :accurate) >= min_matches { :accurate } else { :no_pattern }
+  if matches(rounds, :accurate) >= min_matches(rounds) { :accurate } else { :no_pattern }
+}
+
+spec fn bears_out(rounds: [Round], hunch: Hunch) -> Bool {
+  rounds.size == 16
+    and hunch_from(rounds[..10]) == hunch
+    and hunch_matches(rounds[10..], hunch) >= 4
+}
+
+spec fn enough(rounds: [Round]) -> Int {
+  if rounds.size == 16 { 8 } else { 5 }
 }
 
 spec fn likens_to(verdict: Verdict, walker: Walker) -> Bool {
   match verdict {
     :habits(named) => named.has(walker)
     :accurate => walker == :accurate
-    :no_pattern => false
+    :hunch(_) | :no_pattern => false
   }
 }
 
 spec fn stands_out(rounds: [Round], habit: Walker) -> Bool {
-  matches(rounds, habit) >= 5 and every other in Walker.all {
+  matches(rounds, habit) >= enough(rounds) and every other in Walker.all {
     other == habit or matches(rounds, other) < matches(rounds, habit)
   }
 }
 
 spec fn fits_best(rounds: [Round], habit: Walker) -> Bool {
-  matches(rounds, habit) >= 5
+  matches(rounds, habit) >= enough(rounds)
     and matches(rounds, habit) > matches(rounds, :accurate)
     and is_unbeaten(rounds, habit)
 }

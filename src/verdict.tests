@@ -66,3 +66,19 @@ test "there's no hunch if the best only equals one of the four, or predicts thre
   expect Hunch.all.map(hunch => hunch_matches(rounds, hunch)).max() == best
   expect hunch_from(rounds) is none
 }
+
+test "four of six bear out a hunch, and otherwise a walker needs eight of sixteen" {
+  (initials, verdict) = each(
+    ("hhhhuu", Verdict.hunch(:feels_half)),
+    ("--hhhh", Verdict.hunch(:feels_half)),
+    ("hhhuuu", Verdict.habits([:underturning])),
+    ("hhhuu-", Verdict.no_pattern),
+    ("aaaaaa", Verdict.no_pattern),
+  )
+  rounds = rounds_of(1, "CCZXADAACZ", initials)
+  expect judge(rounds) == verdict and hunch_from(rounds) == :feels_half
+}
+
+test "a hunch that hasn't been tested is never named" {
+  expect judge(rounds_of(7, "ZXZCCXCXCX", each("", "hhhhh"))) == :no_pattern
+}
