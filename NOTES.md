@@ -36,6 +36,7 @@ None.
 - From the offer until the summary, nothing shows what the hunch is, or any score or map.
 - Each of the six walks is drawn at random from those that are new to the game, and where the hunch
   is sure of an answer that none of the four gives. It gives no key more than twice in the six.
+  Where it can, the picker also avoids having one of the four give the same answer an eighth time.
 - Accepting an offer changes the walks that a seed gives later visitors. Skipping it doesn't.
 - The last pointing key that went down during a walk or a prompt doesn't count until it has been
   quiet for 750 ms, and the screen asks the player to let go. Any other key counts at once. A

@@ -19,6 +19,9 @@ const max_same_answers = 3
 // This keeps a player who leans on one key from bearing out a hunch.
 const max_same_hunch_answers = 2
 
+// If they can, the six also avoid letting one key match any of the four on half of the sixteen.
+const max_same_answers_with_test = 7
+
 const turns: List<Turn> = [-3, -2, -1, 1, 2, 3]
 
 pub fn next_question(played: [Round], edit rng: Rng) -> Question {
@@ -62,9 +65,22 @@ fn draw_question(played: [Round], edit rng: Rng) -> Question {
   }
 }
 
+pub fn next_test(hunch: Hunch, played: [Round], edit rng: Rng) -> Question {
+  require played.size >= rounds_per_game
+  claim is_good_test(result, hunch, played)
+
+  var question = draw_test(hunch, played, edit rng)
+  for _ in 1..shortlist_size {
+    if repeats_of(question, played).all(times => times < max_same_answers_with_test) { break }
+    question = draw_test(hunch, played, edit rng)
+  }
+
+  question
+}
+
 // Every hunch has enough such walks for three keys or more, whichever were played, so one always
 // fits. Some have just three keys, so there's no room for a stricter rule.
-pub fn next_test(hunch: Hunch, played: [Round], edit rng: Rng) -> Question {
+fn draw_test(hunch: Hunch, played: [Round], edit rng: Rng) -> Question {
   require played.size >= rounds_per_game
   claim is_good_test(result, hunch, played)
 
@@ -163,12 +179,16 @@ spec fn has_shape_for(legs: [Leg], rounds_played: Int) -> Bool {
 // Higher is better. Variety comes first, because if one walker kept giving the same answer, a
 // player who leaned on that key would seem to share their habit.
 fn merit(question: Question, played: [Round], beliefs: [F64]) -> (Int, F64) {
-  repeats = Walker.all.map(walker => played.count(round => {
-    round.question.answer_of(walker) == question.answer_of(walker)
-  }))
-
+  repeats = repeats_of(question, played)
   overused = repeats.count(times => times >= max_same_answers)
   (-overused, information(question, beliefs) / F64(1 + repeats.sum()))
+}
+
+// How often each walker has already given the answer that they give to this question.
+fn repeats_of(question: Question, played: [Round]) -> List<Size> {
+  Walker.all.map(walker => played.count(round => {
+    round.question.answer_of(walker) == question.answer_of(walker)
+  }))
 }
 
 // The chance that a person who means one answer gives another that's this many keys from it.

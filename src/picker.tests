@@ -3,12 +3,18 @@ import random
 import sha256
 import ./helpers { for_each_walk, telling_question }
 import ./route { FeltLeg, Route }
-import ./verdict { Verdict, judge, rounds_per_game, rounds_with_test }
+import ./verdict { Verdict, hunch_from, judge, rounds_per_game, rounds_with_test }
 
-fn play(seed: Int, answer: fn(Question) -> Direction) -> List<Round> {
+fn play(seed: Int, answer: fn(Question) -> Direction, accepts_offer: Bool = false) -> List<Round> {
   var rng = random.new(seed), played = List<Round>()
   for _ in 0..rounds_per_game {
     question = next_question(played, edit rng)
+    played.push(Round { question, pointed: answer(question) })
+  }
+
+  while accepts_offer and played.size < rounds_with_test {
+    hunch = hunch_from(played) else break
+    question = next_test(hunch, played, edit rng)
     played.push(Round { question, pointed: answer(question) })
   }
 
@@ -208,4 +214,30 @@ test "every hunch has two walks left for each of three keys, whatever was played
 
   keys = walks_by_key.count(walks => walks - short_rounds >= max_same_hunch_answers)
   expect keys * max_same_hunch_answers >= rounds_with_test - rounds_per_game
+}
+
+test "leaning on one key doesn't look like a habit after sixteen walks either" {
+  set_time_limit(120s)
+  key = each(Direction.all)
+
+  // With the last three seeds, walks drawn freely have the forgetful walker answer ↓ eight times.
+  for seed in List.filled_by(20, seed => Int(seed)) + [301, 4575, 7928] {
+    expect judge(play(seed, _ => key, accepts_offer: true)) == :no_pattern
+  }
+}
+
+test "a player with a hunch's habit is told so in most games, even if they guess when unsure" {
+  set_time_limit(120s)
+  hunch = each(Hunch.all)
+  var rng = random.new(1), found = 0
+  for seed in 0..20 {
+    played = play(
+      seed,
+      question => hunch.answer(question) else Direction.all[rng.below(8)],
+      accepts_offer: true,
+    )
+    if judge(played) == :hunch(hunch) { found += 1 }
+  }
+
+  expect found >= 17
 }
