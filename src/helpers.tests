@@ -67,7 +67,10 @@ pub fn for_each_question(visit: fn(Question)) {
     for_each_walk(leg_count, legs => {
       if legs.count(leg => leg.turn.abs() == 3) > 1 { return }
       question = Question.of(legs) else return
-      if Set.of(Walker.all.map(walker => question.answer_of(walker))).size >= 3 { visit(question) }
+
+      // The four walkers needn't differ about a walk that tests a hunch, which has three legs.
+      answers = Set.of(Walker.all.map(walker => question.answer_of(walker)))
+      if leg_count == 3 or answers.size >= 3 { visit(question) }
     })
   }
 }

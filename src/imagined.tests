@@ -1,6 +1,6 @@
 import random
 import ./direction { Direction }
-import ./helpers { for_each_question, telling_question, walk_of }
+import ./helpers { for_each_question, rounds_of, telling_question, walk_of }
 import ./picker
 
 fn reconstruct_for(pointed: Direction, verdict: Verdict) -> Imagined {
@@ -11,12 +11,13 @@ fn route_of(walker: Walker) -> Route { walker.imagine(telling_question().walk) }
 
 test "a right answer is drawn as the true route" {
   expect reconstruct_for(:right, :habits([:mirrored]))
-    == Imagined { route: route_of(:accurate), like: :accurate }
+    == Imagined { route: route_of(:accurate), like: :walker(:accurate) }
 }
 
 test "a habit's route is only put down to that habit if the verdict names it" {
   route = route_of(:mirrored)
-  expect reconstruct_for(:left, :habits([:mirrored])) == Imagined { route, like: :mirrored }
+  expect reconstruct_for(:left, :habits([:mirrored]))
+    == Imagined { route, like: :walker(:mirrored) }
   expect reconstruct_for(:left, each(:accurate, :no_pattern, :habits([:forgetful])))
     == Imagined { route, like: none }
 }
@@ -71,4 +72,43 @@ test "that holds for every walk that can be picked, every key and every verdict"
       expect reconstruct(Round { question, pointed }, verdict).route.way_home() == pointed
     }
   })
+}
+
+test "it holds with every hunch too" {
+  set_time_limit(120s)
+  verdict = Verdict.hunch(each(Hunch.all))
+  for_each_question(question => {
+    for pointed in Direction.all {
+      expect reconstruct(Round { question, pointed }, verdict).route.way_home() == pointed
+    }
+  })
+}
+
+test "a hunch's route is only used if the hunch was borne out" {
+  round = rounds_of(7, "Z")[0]
+  walk = round.question.walk
+  expect reconstruct(round, :hunch(:faces_first_leg))
+    == Imagined { route: Hunch.faces_first_leg.imagine(walk), like: :hunch(:faces_first_leg) }
+  expect reconstruct(round, each(:accurate, :no_pattern))
+    == Imagined { route: Walker.accurate.imagine(walk).bent_toward(:behind_left), like: none }
+}
+
+test "someone who still faces the way they set off imagines the first leg pointing up" {
+  route = reconstruct(rounds_of(7, "Z")[0], :hunch(:faces_first_leg)).route
+  first_leg = route.corners[2].minus(route.home())
+  expect first_leg.right.abs() < 0.001 and (first_leg.ahead - 6.0).abs() < 0.001
+  expect route.way_home() == :behind_left
+}
+
+test "where the hunch is unsure, its route is still bent if it's the nearer one" {
+  question = rounds_of(1, "CC")[1].question
+  route = Hunch.feels_half.imagine(question.walk)
+  real = Walker.accurate.imagine(question.walk)
+
+  // Home seems to be between → and ↘, and is really ↖.
+  expect route.way_home() is none and route.nearest_way() == :behind_right
+  for (pointed, nearer) in [(Direction.behind, route), (Direction.ahead, real)] {
+    expect reconstruct(Round { question, pointed }, :hunch(:feels_half))
+      == Imagined { route: nearer.bent_toward(pointed), like: none }
+  }
 }

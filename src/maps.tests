@@ -1,5 +1,6 @@
 import random
-import ./helpers { telling_question, walk_of }
+import ./helpers { answer_like, rounds_of, telling_question, walk_of }
+import ./hunches { Hunch }
 import ./picker
 import ./walkers { Question }
 
@@ -259,4 +260,41 @@ test "a right answer gets the same picture twice, whatever the screen's width" {
   expect real.dots.size > 50
   expect real.dots.map(dot => dot.minus(real.walker))
     == seemed.dots.map(dot => dot.minus(seemed.walker))
+}
+
+test "each hunch has its own remark, which is only made if it was borne out" {
+  (hunch, words) = each(
+    (Hunch.faces_first_leg, "✗ You seem to face as you set off."),
+    (Hunch.points_away, "✗ You seem to point away from home."),
+    (Hunch.feels_third, "✗ The turns seem cut to a third."),
+    (Hunch.feels_half, "✗ The turns seem cut by half."),
+    (Hunch.feels_five_sixths, "✗ The turns seem a sixth too small."),
+    (Hunch.adds_sixth, "✗ The turns seem a sixth too big."),
+    (Hunch.adds_third, "✗ The turns seem a third too big."),
+    (Hunch.adds_half, "✗ The turns seem half as big again."),
+  )
+  var rng = random.new(1)
+  question = picker.next_test(hunch, rounds_of(1, "WWWWWWWWWW"), edit rng)
+  round = Round { question, pointed: answer_like('h', question, hunch) }
+  expect remark_for(round, :hunch(hunch)) == words
+  expect remark_for(round, :no_pattern) == "✗ This route would fit your answer."
+}
+
+test "with a hunch, all sixteen pairs of pictures have home the way that their captions say" {
+  set_time_limit(120s)
+  hunch = each(Hunch.all)
+  var rng = random.new(Int(hunch))
+  for _ in 0..10 {
+    var played = List<Round>()
+    for at in 0..16 {
+      question = if at < 10 {
+        picker.next_question(played, edit rng)
+      } else {
+        picker.next_test(hunch, played, edit rng)
+      }
+
+      for pointed in Direction.all { check_pictures(Round { question, pointed }, :hunch(hunch)) }
+      played.push(Round { question, pointed: hunch.answer(question) else question.right_answer })
+    }
+  }
 }

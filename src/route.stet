@@ -66,6 +66,12 @@ pub fn Route.way_home(self) -> Direction? {
   Direction.all.first_where(way => degrees_apart(way.degrees(), home.degrees()) <= max_degrees_off)
 }
 
+// Returns the key that's nearest to home's bearing, however near a boundary that is.
+pub fn Route.nearest_way(self) -> Direction {
+  bearing = @home().degrees()
+  Direction.all.min_by(way => degrees_apart(way.degrees(), bearing)) else panic("there are eight")
+}
+
 // Returns this route as if its last turn had been misjudged, so that home lies just that way. The
 // earlier legs swing round the last corner and keep their shape. If home can't get there by that
 // alone, each of them makes up an equal share of the gap.
