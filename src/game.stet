@@ -1,8 +1,9 @@
 // The course of a visitor's game. This module knows nothing about the screen, and reads no clock.
 import random { Rng }
 import ./direction { Direction }
+import ./hunches { Hunch }
 import ./picker
-import ./verdict { Round, rounds_per_game }
+import ./verdict { Round, hunch_from, rounds_per_game, rounds_with_test }
 import ./walk { Leg }
 import ./walkers { Question, Walker }
 
@@ -22,6 +23,7 @@ pub type Stage =
   | pointing(Question)
   | practice_map(Round)
   | resting
+  | offer  // of six more walks, to test a hunch
   | summary
   | reviewing(Size)
 
@@ -37,17 +39,21 @@ pub type Game {
   early_press: Press? = none,  // the last key to go down in a walk or prompt, at its latest repeat
   rng: Rng,
 }
-  // There's no verdict, or map of a walk that counts, until all ten have been answered.
-  claim if @stage is :summary | :reviewing(_) {
-    @rounds.size == rounds_per_game
-  } else {
-    @rounds.size < rounds_per_game
+  // There's no verdict, or map of a walk that counts, until all ten have been answered, or all
+  // sixteen once the eleventh has begun.
+  claim match @stage {
+    :summary | :reviewing(_) => @rounds.size is 10 | 16
+    :offer => @rounds.size == 10
+    :resting => @rounds.size < 16 and @rounds.size != 10
+    else => @rounds.size < 16
   }
+  // It takes a hunch to go beyond ten walks.
+  claim if @stage == :offer or @rounds.size > 10 { hunch_from(@rounds) is not none }
   claim if @stage is :reviewing(round) { round < @rounds.size }
   // Every walk that counts was picked for the answers that this visitor had given before it.
-  claim every at, round in @rounds { picker.is_good_pick(round.question, @rounds[..at]) }
+  claim every at, round in @rounds { is_well_picked(round.question, @rounds[..at]) }
   claim if @stage is :watching(question, _) | :pointing(question) {
-    if @is_practice { question == practice } else { picker.is_good_pick(question, @rounds) }
+    if @is_practice { question == practice } else { is_well_picked(question, @rounds) }
   }
   // The practice walk comes first, and it's the only one whose map is shown at once.
   claim if @is_practice { @rounds.is_empty() }
@@ -55,7 +61,7 @@ pub type Game {
     :welcome => @is_practice
     :practice_map(round) => @is_practice and round.question == practice
     :watching(_, _) | :pointing(_) => true
-    :resting | :summary | :reviewing(_) => not @is_practice
+    :resting | :offer | :summary | :reviewing(_) => not @is_practice
   }
   claim if @stage is :watching(question, cue) { cue < walk.cues(question.walk).size }
   // A walk is only asked about once each of its cues has been shown, in order from the first.
@@ -74,14 +80,19 @@ pub type Game {
     }
   }
 
+spec fn is_well_picked(question: Question, played: [Round]) -> Bool {
+  if played.size < 10 { return picker.is_good_pick(question, played) }
+  hunch_from(played) is some(hunch) and picker.is_good_test(question, hunch, played)
+}
+
 spec fn may_follow(stage: Stage, before: Stage) -> Bool {
   match stage {
-    :watching(_, 0) => before is :welcome | :practice_map(_) | :resting
+    :watching(_, 0) => before is :welcome | :practice_map(_) | :resting | :offer
     :watching(question, cue) => was_showing(before, question, cue - 1)
     :pointing(question) => was_showing(before, question, walk.cues(question.walk).size - 1)
     :practice_map(round) => before == :pointing(round.question)
-    :resting => before is :pointing(_)
-    :summary | :reviewing(_) => before is :pointing(_) | :summary | :reviewing(_)
+    :resting | :offer => before is :pointing(_)
+    :summary | :reviewing(_) => before is :pointing(_) | :offer | :summary | :reviewing(_)
     :welcome => true
   }
 }
@@ -98,7 +109,7 @@ pub fn Game.go_on(edit self) {
 
   // It starts a walk if one is due, and never skips or hurries one.
   claim match old @stage {
-    :welcome | :practice_map(_) | :resting =>
+    :welcome | :practice_map(_) | :resting | :offer =>
       @stage is :watching(_, 0) and @is_practice == (old @stage == :welcome)
     :watching(_, _) | :pointing(_) => @stage == old @stage
     :summary | :reviewing(_) => @stage != old @stage
@@ -106,13 +117,32 @@ pub fn Game.go_on(edit self) {
 
   match @stage {
     :welcome => @stage = :watching(practice, 0)
-    :practice_map(_) | :resting => {
+    :practice_map(_) | :resting | :offer => {
       @is_practice = false
-      @stage = :watching(picker.next_question(@rounds, edit @rng), 0)
+      @stage = :watching(pick(@rounds, edit @rng), 0)
     }
     :watching(_, _) | :pointing(_) => {}
     :summary | :reviewing(_) => @turn_page(1)
   }
+}
+
+fn pick(played: [Round], edit rng: Rng) -> Question {
+  claim if played.size < 10 or hunch_from(played) is not none { is_well_picked(result, played) }
+
+  hunch = hunch_from(played) else return picker.next_question(played, edit rng)
+  picker.next_test(hunch, played, edit rng)
+}
+
+pub fn Game.skip_offer(edit self) {
+  proved require @prompt is none
+
+  // It draws no walk, so later visitors get those that they would have with no offer.
+  claim identical(
+    self,
+    if old @stage == :offer { Game { ..old self, stage: :summary } } else { old self },
+  )
+
+  if @stage == :offer { @stage = :summary }
 }
 
 // The summary and the maps after it form a ring of pages.
@@ -184,6 +214,11 @@ pub fn Game.point(edit self, pointed: Direction, now: Duration) {
 
   claim @is_practice == old @is_practice
 
+  // The tenth answer leads to the offer just if there's a hunch.
+  claim if old @rounds.size == 9 and @rounds.size == 10 {
+    @stage == if hunch_from(@rounds) is none { :summary } else { :offer }
+  }
+
   if @stage is :watching(_, _) or @prompt is not none or @held_key(now) == pointed {
     @early_press = Press { way: pointed, time: now }
     return
@@ -197,7 +232,19 @@ pub fn Game.point(edit self, pointed: Direction, now: Duration) {
   }
 
   @rounds.push(round)
-  @stage = if @rounds.size == rounds_per_game { :summary } else { :resting }
+  @stage = stage_after(@rounds)
+}
+
+fn stage_after(played: [Round]) -> Stage {
+  if played.size == rounds_with_test { return :summary }
+  if played.size != rounds_per_game { return :resting }
+  if hunch_from(played) is none { :summary } else { :offer }
+}
+
+// How many walks count in this game, as things stand. It's ten until an offer has been accepted.
+pub fn Game.total_rounds(self) -> Size {
+  begun = @rounds.size + if @stage is :watching(_, _) | :pointing(_) { 1 } else { 0 }
+  if begun > rounds_per_game { rounds_with_test } else { rounds_per_game }
 }
 
 pub fn Game.ask(edit self, prompt: Prompt) {
@@ -223,7 +270,7 @@ pub fn Game.start_over(edit self) {
   @stage = :welcome
 }
 
-// A visitor who always answers as one walker does is told so, whichever walks they were given.
+// A visitor who always answers as one of the four does is told so, whichever walks they were given.
 pub proof fn steady_player_is_told_so(game: Game, walker: Walker) {
   require game.stage is :summary | :reviewing(_)
   require every round in game.rounds { round.pointed == round.question.answer_of(walker) }
@@ -237,4 +284,11 @@ pub proof fn steady_player_is_told_so(game: Game, walker: Walker) {
       picker.two_walks_rule_out(rival, walker, rounds[0], rounds[1])
     }
   }
+}
+
+// A hunch that's named predicts more of all sixteen answers than any of the four walkers does, and
+// so more than accurate navigation.
+pub proof fn named_hunch_fits_best(game: Game, hunch: Hunch, walker: Walker) {
+  require verdict.judge(game.rounds) == :hunch(hunch)
+  claim verdict.hunch_matches(game.rounds, hunch) > verdict.matches(game.rounds, walker)
 }

@@ -85,6 +85,7 @@ test "no control key ends a game unasked, on any screen, with Alt or without" {
   // walks, the summary or a map, or else it waits for a question.
   (count, waits) = each((1, false), (2, false), (4, false), (22, false), (23, false), (3, true))
   var keys: List<Text> = List.filled_by(count, at => if at % 2 == 0 { " " } else { "c" })
+  if count >= 22 { keys[21].add("k") }  // The tenth answer may lead to an offer.
   if waits { keys.push(slip) } else { keys[count - 1].add(slip) }
 
   // The program is still running a minute later, and hasn't gone back to the welcome.

@@ -6,7 +6,7 @@ import ./game { Game, Prompt, Stage }
 import ./keypad
 import ./maps
 import ./summary
-import ./verdict { judge, rounds_per_game }
+import ./verdict { judge }
 import ./walk
 
 const heading = Style { bold: true }
@@ -71,6 +71,7 @@ fn handle_stage_keys(edit game: Game) {
   proved require game.prompt is none
 
   if ui.is_pressed(:char(' ')) or ui.is_pressed(:enter) { game.go_on() }
+  if ui.is_pressed(:char('k')) or ui.is_pressed(:char('K')) { game.skip_offer() }
   if ui.is_pressed(:right) { game.turn_page(1) }
   if ui.is_pressed(:left) { game.turn_page(-1) }
   if game.stage == :welcome {
@@ -124,7 +125,7 @@ fn show_stage(game: Game) {
 
   claim if game.stage is :watching(_, _) { flash.show called }
 
-  // A map is of a walk that has been answered, and the verdict is from this visitor's ten answers.
+  // A map is of a walk that has been answered, and the verdict is from this visitor's answers.
   claim before maps.show(round, verdict) {
     match game.stage {
       :practice_map(answered) => round == answered and verdict is not :habits(_)
@@ -145,16 +146,24 @@ fn show_stage(game: Game) {
     })
     :practice_map(round) => maps.show(round, :accurate)
     :resting => centered(() => {
-      if game.rounds.last() is some(round) {
-        ui.text("You pointed {round.pointed.arrow} {round.pointed.words}.", align: :center)
-      }
-
+      show_last_answer(game)
       ui.text("Press Space for walk {game.rounds.size + 1}.", style: heading, align: :center)
       ui.text("You'll see how you did at the end.", style: muted, align: :center)
+    })
+    :offer => centered(() => {
+      show_last_answer(game)
+      ui.text("We have a hunch about how you find your way.", style: heading, align: :center)
+      ui.text("Press Space or Enter to test it on six more walks.", align: :center)
+      ui.text("Press K to skip them, and see how you did.", align: :center)
     })
     :summary => centered(() => summary.show(game.rounds))
     :reviewing(round) => maps.show(game.rounds[round], judge(game.rounds))
   }
+}
+
+fn show_last_answer(game: Game) {
+  round = game.rounds.last() else return
+  ui.text("You pointed {round.pointed.arrow} {round.pointed.words}.", align: :center)
 }
 
 fn show_prompt(prompt: Prompt) {
@@ -191,12 +200,13 @@ fn welcome() {
 }
 
 fn progress(game: Game) -> Text {
+  total = game.total_rounds()
   match game.stage {
     :watching(_, _) | :pointing(_) if game.is_practice => "Practice"
     :practice_map(_) => "Practice"
-    :watching(_, _) | :pointing(_) => "Walk {game.rounds.size + 1} of {rounds_per_game}"
-    :resting => "{game.rounds.size} of {rounds_per_game} done"
-    :reviewing(round) => "Map {round + 1} of {rounds_per_game}"
+    :watching(_, _) | :pointing(_) => "Walk {game.rounds.size + 1} of {total}"
+    :resting | :offer => "{game.rounds.size} of {total} done"
+    :reviewing(round) => "Map {round + 1} of {total}"
     :welcome | :summary => ""
   }
 }
@@ -208,6 +218,7 @@ fn key_hints(stage: Stage) -> Str {
     :pointing(_) => "Press a letter, or use the number pad    Esc: start over"
     :practice_map(_) => "Space: begin the ten walks that count    Esc: start over"
     :resting => "Space: next walk    Esc: start over"
+    :offer => "Space or Enter: six more walks    K: skip    Esc: start over"
     :summary => "Space: see your routes    Esc: next visitor"
     :reviewing(_) => "Space or →: next    ←: back    Esc: next visitor"
   }

@@ -1,5 +1,7 @@
 // A Session runs the view with no terminal.
 import ./direction { Direction }
+import ./helpers { answer_like }
+import ./hunches { Hunch }
 import ./walkers { Question, Walker }
 
 const pace = 2s
@@ -52,7 +54,7 @@ fn ready_visit(size: (Int, Int) = (80, 24), seed: Int = 1) -> Visit {
 }
 
 fn Visit.play_like(edit self, walker: Walker) -> Text {
-  for _ in 0..rounds_per_game {
+  for _ in 0..verdict.rounds_per_game {
     question = @watch()
     _ = @press(letters[question.answer_of(walker).eighths()])
   }
@@ -68,6 +70,29 @@ fn Visit.answer(edit self, keys: Str) -> Text {
   }
 
   @screen()
+}
+
+// Returns a visit that has been offered a test of "still faces the way they set off".
+fn offered_visit() -> Visit {
+  var visit = ready_visit(seed: 7)
+  _ = visit.answer("ZXZCCXCXCX")
+  visit
+}
+
+// Answers one of the six walks for each of these initials, as `answer_like` says.
+fn Visit.test_hunch(edit self, hunch: Hunch, initials: Str) -> Text {
+  for initial in initials.chars {
+    question = @watch()
+    _ = @press(letters[answer_like(initial, question, hunch).eighths()])
+  }
+
+  @screen()
+}
+
+// Returns the lines that have words, with one space between each word and the next.
+fn words_on(screen: Str) -> List<Text> {
+  lines = screen.lines().map(line => line.words().list().join(" "))
+  lines.filter(line => not line.is_empty() and not line.starts_with("──"))
 }
 
 test "the practice walk is followed at once by its map" {
@@ -282,8 +307,7 @@ test "the screen between walks doesn't give away whether the answer was right" {
   var visit = ready_visit()
   for done in 1..10 {
     way = visit.watch().answer_of(walker)
-    lines = visit.press(letters[way.eighths()]).lines().map(line => line.words().list().join(" "))
-    expect lines.filter(line => not line.is_empty() and not line.starts_with("──")) == [
+    expect words_on(visit.press(letters[way.eighths()])) == [
       "Point the Way Home {done} of 10 done",
       "You pointed {way.arrow} {way.words}.",
       "Press Space for walk {done + 1}.",
@@ -314,9 +338,11 @@ fn scores_on(screen: Str) -> List<Int> {
 }
 
 test "four matches of ten earn no verdict" {
-  (seed, keys, scores) = each((1, "CCZXZCZZCX", [0, 3, 4, 1]), (7, "EQAZEWWWWW", [4, 0, 0, 0]))
+  (seed, keys, has_hunch, scores) =
+    each((1, "CCZXZCZZCX", true, [0, 3, 4, 1]), (7, "EQAZEWWWWW", false, [4, 0, 0, 0]))
   var visit = ready_visit(seed: seed)
-  screen = visit.answer(keys)
+  expect visit.answer(keys).contains("We have a hunch") == has_hunch
+  screen = if has_hunch { visit.press("k") } else { visit.screen() }
   expect scores_on(screen) == scores
   expect screen.contains("all your own") and not screen.contains("You point like")
 }
@@ -568,4 +594,66 @@ test "a game can be played on a screen of any size" (columns: u8, rows: u8) {
   expect visit.game.stage == :summary
   _ = visit.press(" ")
   expect visit.game.stage == :reviewing(0)
+}
+
+test "the offer names its keys, but not the hunch or a score" {
+  var visit = offered_visit()
+  expect words_on(visit.screen()) == [
+    "Point the Way Home 10 of 10 done",
+    "You pointed ↓ straight behind.",
+    "We have a hunch about how you find your way.",
+    "Press Space or Enter to test it on six more walks.",
+    "Press K to skip them, and see how you did.",
+    "Space or Enter: six more walks K: skip Esc: start over",
+  ]
+
+  screen = visit.press(each(" ", "\r"))
+  expect screen.contains("Walk 11 of 16") and screen.contains("You set off from home")
+}
+
+test "K skips to the summary of ten walks and their maps, with no word of the hunch" {
+  var visit = offered_visit()
+  offer = visit.screen()
+  expect visit.press("W") == offer and visit.press(right_arrow) == offer
+  prompt = visit.press(escape)
+  expect prompt.contains("start over?") and visit.press("K") == prompt
+  expect visit.press(" ") == offer
+  screen = visit.press(each("k", "K"))
+  expect scores_on(screen) == [0, 2, 1, 1] and screen.contains("all your own")
+  expect not screen.contains("hunch")
+  for number in 1..=10 {
+    map = visit.press(" ")
+    expect map.contains("Map {number} of 10") and map.contains("This route would fit your answer.")
+  }
+
+  expect visit.press(" ") == screen
+}
+
+test "six more walks bear out a hunch, and sixteen maps follow" {
+  var visit = offered_visit()
+  for number in 11..=16 {
+    question = visit.watch()
+    expect visit.screen().contains("Walk {number} of 16")
+    turned = question.walk.sum(leg => leg.turn)
+    way = Direction.all[(question.right_answer.eighths() + turned).floor_mod(8)]
+    rest = visit.press(letters[way.eighths()])
+    if number == 16 { break }
+    expect words_on(rest) == [
+      "Point the Way Home {number} of 16 done",
+      "You pointed {way.arrow} {way.words}.",
+      "Press Space for walk {number + 1}.",
+      "You'll see how you did at the end.",
+      "Space: next walk Esc: start over",
+    ]
+  }
+
+  screen = visit.screen()
+  expect scores_on(screen) == [0, 2, 1, 1, 16] and screen.contains("6 of 6")
+  expect screen.contains("You point like someone who still faces the way they set off.")
+  map = visit.press(" ")
+  expect map.contains("Map 1 of 16")
+    and map.contains("walk 6, right 135°, walk 2, right 45°, walk 3")
+  expect map.contains("You pointed ↙ behind and left") and map.contains("face as you set off")
+  for number in 2..=16 { expect visit.press(" ").contains("Map {number} of 16") }
+  expect visit.press(" ") == screen
 }

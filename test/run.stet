@@ -15,7 +15,7 @@ fn wait_for(terminal: net.Conn, edit screen: tui.Pane, text: Str) {
 
 fn main() {
   program = Env.get("PROGRAM") else panic("PROGRAM isn't set")
-  command = exec.any_command([copy Str(program), "--pace", "10ms"])
+  command = exec.any_command([copy Str(program), "--pace", "10ms", "--seed", "7"])
   options = exec.Start {
     input: :terminal,
     output: :terminal,
@@ -32,11 +32,15 @@ fn main() {
   wait_for(terminal, edit screen, "Which way is home?")
   terminal.add("c".bytes)
   wait_for(terminal, edit screen, "Right!")
-  for walk in 1..=10 {
+  for walk in 1..=16 {
     terminal.add(" ".bytes)
     wait_for(terminal, edit screen, "Which way is home?")
     terminal.add("x".bytes)
-    wait_for(terminal, edit screen, if walk < 10 { "Space: next walk" } else { "You pointed home" })
+    wait_for(terminal, edit screen, match walk {
+      10 => "We have a hunch"
+      16 => "Sixteen walks give a hint"
+      else => "Space: next walk"
+    })
   }
 
   terminal.add(" ".bytes)
