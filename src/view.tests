@@ -1,7 +1,9 @@
 // A Session runs the view with no terminal.
+import random
 import ./direction { Direction }
-import ./helpers { answer_like }
+import ./helpers { answer_like, rounds_of }
 import ./hunches { Hunch }
+import ./picker
 import ./walkers { Question, Walker }
 
 const pace = 2s
@@ -656,4 +658,119 @@ test "six more walks bear out a hunch, and sixteen maps follow" {
   expect map.contains("You pointed ↙ behind and left") and map.contains("face as you set off")
   for number in 2..=16 { expect visit.press(" ").contains("Map {number} of 16") }
   expect visit.press(" ") == screen
+}
+
+test "skipping the offer gives the verdict of the ten" {
+  var visit = ready_visit(seed: 1)
+  expect visit.answer("CCZXADAACZ").contains("We have a hunch")
+  screen = visit.press("k")
+  expect scores_on(screen) == [0, 5, 1, 0] and screen.contains("someone who underestimates turns.")
+}
+
+test "the six answers decide between the hunch, a walker and no pattern" {
+  (initials, scores, outcome, words) = each(
+    ("hhhhuu", (13, 7), "4 of 6 new answers, so it's", "someone who feels half of each turn."),
+    ("hhhuuu", (12, 8), "3 of 6 new answers, so it isn't", "someone who underestimates turns."),
+    ("hhhuu-", (12, 7), "3 of 6 new answers, so it isn't", "all your own"),
+  )
+  var visit = ready_visit(seed: 1)
+  _ = visit.answer("CCZXADAACZ")
+  screen = visit.test_hunch(:feels_half, initials)
+  expect (scores_on(screen)[4], scores_on(screen)[1]) == scores
+  expect screen.contains(outcome) and screen.contains(words)
+  var remarks = 0
+  for _ in 0..16 { remarks += visit.press(" ").count("cut by half") }
+  expect remarks == if initials == "hhhhuu" { 13 } else { 0 }
+}
+
+test "the earlier of two hunches that tie is the one that's tested" {
+  var visit = ready_visit(seed: 2)
+  _ = visit.answer("DZCZCAXDZC")
+  screen = visit.test_hunch(:adds_sixth, "hhhhhh")
+  expect scores_on(screen) == [3, 0, 0, 0, 12]
+  expect screen.contains("someone who adds a sixth to each turn.")
+}
+
+test "six right answers can make a player accurate" {
+  var visit = ready_visit(seed: 2)
+  _ = visit.answer("DZCZCAXDZC")
+  screen = visit.test_hunch(:adds_sixth, "aaaaaa")
+  expect screen.contains("You pointed home on 9 of 16 walks.")
+  expect screen.contains("0 of 6 new answers, so it isn't borne out.")
+  expect screen.contains("someone who navigates accurately.")
+}
+
+test "with no hunch, the tenth answer leads to the summary" {
+  (seed, keys, scores, words) = each(
+    (4, "EQQADDZZXC", [5, 0, 1, 2], "someone who navigates accurately."),
+    (2, "WEEZDXXCWD", [0, 1, 1, 1], "all your own"),
+  )
+  var visit = ready_visit(seed: seed)
+  screen = visit.answer(keys)
+  expect scores_on(screen) == scores and screen.contains(words)
+}
+
+test "one key can earn a hunch, but can't bear it out" {
+  var visit = ready_visit(seed: 7)
+  expect visit.answer("XXXXXXXXXX").contains("We have a hunch")
+  screen = visit.answer("XXXXXX")
+  expect 4 <= scores_on(screen)[4] <= 6 and screen.contains("all your own")
+}
+
+test "four of ten and then four of six are enough" {
+  var visit = ready_visit(seed: 7)
+  _ = visit.answer("XXXXXXXXXX")
+  screen = visit.test_hunch(:faces_first_leg, "hhhhaa")
+  expect scores_on(screen)[4] == 8
+    and screen.contains("someone who still faces the way they set off.")
+}
+
+test "starting over forgets the hunch" {
+  var visit = offered_visit()
+  _ = visit.test_hunch(:faces_first_leg, "hh")
+  expect visit.press(" ").contains("Walk 13 of 16")
+  for key in [escape, "y"] { _ = visit.press(key) }
+  _ = visit.answer("C")
+  expect visit.press(" ").contains("Walk 1 of 10")
+  screen = visit.play_like(:accurate)
+  expect screen.contains("You pointed home on 10 of 10 walks.") and scores_on(screen).size == 4
+}
+
+test "an offer that isn't accepted leaves the next visitor's walks as they were" {
+  var visit = offered_visit(), rng = random.new(7)
+  for at in 0..10 { _ = picker.next_question(visit.game.rounds[..at], edit rng) }
+  if each(false, true) { _ = visit.press("k") }
+  for key in [escape, "y"] { _ = visit.press(key) }
+  _ = visit.answer("CWWWWWWWWWW")
+  rounds = visit.game.rounds
+  for at in 0..10 {
+    expect rounds[at].question == picker.next_question(rounds[..at], edit rng)
+  }
+}
+
+test "a seed repeats the six walks" {
+  var visit = offered_visit()
+  _ = visit.test_hunch(:faces_first_leg, "hah-hh")
+  expect visit.game.rounds == rounds_of(7, "ZXZCCXCXCX", "hah-hh")
+}
+
+test "each hunch can be named, and is explained" {
+  (hunch, words, explanation) = each(
+    (Hunch.faces_first_leg, "still faces the way they set off", "facing along the first leg."),
+    (Hunch.points_away, "points away from home", "point the opposite way"),
+    (Hunch.feels_third, "feels a third of each turn", "90° feels like 30°"),
+    (Hunch.feels_half, "feels half of each turn", "90° feels like 45°"),
+    (Hunch.feels_five_sixths, "feels five sixths of each turn", "90° feels like 75°"),
+    (Hunch.adds_sixth, "adds a sixth to each turn", "90° feels like 105°"),
+    (Hunch.adds_third, "adds a third to each turn", "90° feels like 120°"),
+    (Hunch.adds_half, "adds half to each turn", "90° feels like 135°"),
+  )
+  var visit = ready_visit()
+  for _ in 0..16 {
+    way = hunch.answer(visit.watch()) else Direction.ahead
+    _ = visit.press(letters[way.eighths()])
+  }
+
+  screen = visit.screen()
+  expect screen.contains("You point like someone who {words}.") and screen.contains(explanation)
 }
