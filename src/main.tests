@@ -50,9 +50,9 @@ test "without --seed, the walks aren't the same each time" {
 }
 
 // Runs main on these keys, with time for a whole walk after each. Returns its exit code.
-fn run_with_keys(keys: [Str]) -> u8 {
+fn run_with_keys(keys: [Str], options: List<Text> = []) -> u8 {
   run_as_written()
-  Env.arguments = ["--pace", "100ms"]
+  Env.arguments = options + ["--pace", "100ms"]
   for at, key in keys { Stdin.after(2s * (at + 1), key) }
   exit_code = main()
 
@@ -92,6 +92,16 @@ test "no control key ends a game unasked, on any screen, with Alt or without" {
   Signals.after(1m, :term)
   _ = run_with_keys(keys.map(key => key[..]))
   expect Signals.exit_signal == :term
+  expect Stdout.out.utf8_lossy().count("Can you find your way home") == 1
+}
+
+test "nor does one at the offer" {
+  set_time_limit(120s)
+  slip = "{each("", "\x1b")}{Char(u8(each(0..32)))}"
+  keys: List<Str> = List.filled_by(22, at => if at % 2 == 0 { " " } else { "x" })
+  Signals.after(1m, :term)
+  _ = run_with_keys(keys + [slip[..]], ["--seed", "7"])
+  expect Signals.exit_signal == :term and Stdout.out.contains("We have a hunch")
   expect Stdout.out.utf8_lossy().count("Can you find your way home") == 1
 }
 

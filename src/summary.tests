@@ -135,3 +135,14 @@ test "an accurate player isn't told that no habit fits better, above a row that 
 
   expect lines_for(rounds_of(2, "DAQWXZEEQX", "hh-aaa"))[2].starts_with("No habit explains")
 }
+
+test "a tie of three fits the screen beside a hunch too" {
+  // All three mistaken walkers answer ↖.
+  question = Question.of(walk_of([(0, 4), (-3, 4), (-3, 1)])) else panic("it has no clear answer")
+  rounds = List.filled(4, Round { question: telling_question(), pointed: :behind_left })
+    + rounds_like("uuffmm")
+    + List.filled(6, Round { question, pointed: :ahead_left })
+  lines = lines_for(rounds)
+  expect lines[2] == "who confuses left and right." and lines.size == 14
+  expect lines[13] == "Sixteen walks give a hint, not a diagnosis."
+}

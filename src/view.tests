@@ -422,18 +422,24 @@ test "Esc and Y work in a walk, at its question, between walks and among the map
 }
 
 // Every screen but the welcome.
-type Place = walk | practice_map | question | rest | summary | third_map
+type Place = walk | practice_map | question | rest | summary | third_map | offer | twelfth_walk
 
 fn visit_at(place: Place) -> Visit {
-  var visit = if place == :walk { Visit.new() } else { ready_visit() }
+  var visit = match place {
+    :walk => Visit.new()
+    :offer | :twelfth_walk => offered_visit()
+    else => ready_visit()
+  }
+
   match place {
     :walk => _ = visit.press(" ")
-    :practice_map => {}
+    :practice_map | :offer => {}
     :question => _ = visit.watch()
-    :rest => _ = visit.answer("W")
+    :rest | :twelfth_walk => _ = visit.answer("W")
     :summary | :third_map => _ = visit.play_like(:mirrored)
   }
 
+  if place == :twelfth_walk { expect visit.press(" ").contains("Walk 12 of 16") }
   if place == :third_map { expect visit.press("   ").contains("Map 3 of 10") }
   visit
 }
@@ -773,4 +779,40 @@ test "each hunch can be named, and is explained" {
 
   screen = visit.screen()
   expect screen.contains("You point like someone who {words}.") and screen.contains(explanation)
+}
+
+test "K does nothing but at the offer" {
+  var newcomer = Visit.new()
+  welcome_screen = newcomer.screen()
+  expect newcomer.press("kK") == welcome_screen
+
+  var visit = visit_at(each(Place.all.filter(place => place != :offer)))
+  screen = visit.screen()
+  expect visit.press("kK") == screen
+}
+
+test "once the six have begun, neither K nor an arrow cuts them short" {
+  var visit = offered_visit()
+  slips = "kK{left_arrow}{right_arrow}{right_arrow}"
+  for done in 11..16 {
+    _ = visit.watch()
+    expect visit.press(slips).contains("Which way is home?")
+    _ = visit.press("w")
+    expect visit.press(slips).contains("{done} of 16 done")
+  }
+}
+
+test "a key that's held through walk 11 isn't its answer" {
+  var visit = offered_visit()
+  hold = Hold {
+    way: :left,
+    is_in_last_cue: true,
+    into_cue: 1900,
+    first_repeat: 660,
+    later_repeats: 40,
+  }
+
+  question = visit.hold_into_question(hold)
+  expect visit.game.stage == :pointing(question) and visit.screen().contains("Let go of the key")
+  expect visit.press("w").contains("11 of 16 done")
 }
