@@ -286,9 +286,31 @@ pub proof fn steady_player_is_told_so(game: Game, walker: Walker) {
   }
 }
 
+// All six walks are picked to test the same hunch, which is the one from the first ten answers.
+pub proof fn walk_tests_the_hunch(game: Game, hunch: Hunch, at: Size) {
+  require 10 <= at < game.rounds.size and hunch_from(game.rounds[..10]) == hunch
+  claim picker.is_good_test(game.rounds[at].question, hunch, game.rounds[..at])
+
+  prove game.rounds[..at][..10] == game.rounds[..10]
+  prove hunch_from(game.rounds[..at]) == hunch
+}
+
 // A hunch that's named predicts more of all sixteen answers than any of the four walkers does, and
 // so more than accurate navigation.
 pub proof fn named_hunch_fits_best(game: Game, hunch: Hunch, walker: Walker) {
   require verdict.judge(game.rounds) == :hunch(hunch)
   claim verdict.hunch_matches(game.rounds, hunch) > verdict.matches(game.rounds, walker)
+
+  // It was ahead after ten, and no answer that it predicted after that counts for the walker too.
+  (ten, six) = (game.rounds[..10], game.rounds[10..])
+  prove game.rounds.size == 16 and hunch_from(ten) == hunch
+  prove verdict.hunch_matches(ten, hunch) > verdict.matches(ten, walker)
+  prove every at in 0..6 {
+    not (six[at].fits(hunch) and six[at].is_predicted_by(walker))
+  } by {
+    walk_tests_the_hunch(game, hunch, 10 + at)
+  }
+
+  prove verdict.hunch_matches(six, hunch) + verdict.matches(six, walker) <= 6
+  prove game.rounds == ten + six
 }
