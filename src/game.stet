@@ -291,7 +291,6 @@ pub proof fn walk_tests_the_hunch(game: Game, hunch: Hunch, at: Size) {
   require 10 <= at < game.rounds.size and hunch_from(game.rounds[..10]) == hunch
   claim picker.is_good_test(game.rounds[at].question, hunch, game.rounds[..at])
 
-  prove game.rounds[..at][..10] == game.rounds[..10]
   prove hunch_from(game.rounds[..at]) == hunch
 }
 
