@@ -7,8 +7,32 @@ Your answers are compared with four imaginary walkers. One is accurate, one unde
 one forgets early legs and one confuses left and right. Each new walk is picked to separate the
 walkers who still fit your answers.
 
-Each habit is looked for at one strength, so a much weaker or stronger one can be missed or taken
-for another, and a small steady error can cost many right answers.
+## The hunch
+Eight more walkers stand for other steady mistakes. They're someone who:
+
+1. still faces the way they set off, and so points as if facing along the first leg
+2. points away from home
+3. feels a third of each turn
+4. feels half of each turn
+5. feels five sixths of each turn
+6. adds a sixth to each turn
+7. adds a third to each turn
+8. adds half to each turn
+
+With so many, one could fit by luck, so none is named on ten answers. The one who predicts the most
+of them, or the earliest in a tie, becomes the game's hunch, if that's at least four and more than
+each of the first four walkers. You're then offered six more walks to test it, without being told
+what it is. Space or Enter accepts, and K skips to the usual summary and ten maps.
+
+On each of the six, the hunch gives an answer that none of the four does. If it predicts at least
+four of your six, it's borne out: it alone is named, and the sixteen maps show the routes that it
+imagines. Otherwise the four are judged on all sixteen answers, and need eight matches in place of
+five. Either way, the summary has a fifth row for the hunch, and says how it did.
+
+Misjudged turns are looked for at seven strengths, from a third of each turn to one and a half times
+it, and the other habits at one. A habit that's between or beyond those, or a mix of two, can be
+missed or taken for another. The six walks test a hunch against the first four walkers, and not
+against the strengths next to it. A small steady error can cost many right answers.
 
 ## Running it
     stet build
@@ -17,7 +41,7 @@ for another, and a small steady error can cost many right answers.
 
 `--pace` is how long each flash lasts (2s by default), and `--seed` repeats a game's walks, given
 the same answers. Use a terminal of 80 by 24 or more, with a font that has Braille patterns. A game
-takes about four minutes, and nothing is saved.
+takes about four minutes, or six with a hunch to test, and nothing is saved.
 
 Point from the way you're facing at the end of the walk, with a letter or the number pad (with
 Num Lock on):
@@ -34,15 +58,22 @@ Space, Enter or Esc goes back. Ctrl-Z does nothing.
 - **The right answer** is where home lies on the exact route. In every walk that's asked, home is at
   least 2 strides that way and at most a quarter as far to either side, so it's never underfoot or
   near a boundary between answers.
-- **The verdict** names just those habits that predict at least five answers, more than accurate
-  navigation does, and no fewer than any other habit. With none to name, it's "accurate" for five or
-  more right answers, and otherwise "no pattern". So you're only likened to a walker who predicts at
-  least half of your answers, and a perfect game never gets a habit. An imagined route is only put
-  down to a habit that the verdict named.
-- **Each of a game's ten walks** is picked for that visitor's answers before it. The two walkers who
-  fit those best disagree about it, and the four give at least three different answers. If several
-  tie, only two of them are sure to disagree. No walk counts twice in a game. The first six have
-  three legs and the rest have four, with at most one turn of 135°.
+- **The hunch** is chosen as above, from the first ten answers alone, and the tenth leads to the
+  offer just if there is one. It's named just if it then predicts at least four of the next six. In
+  that case it predicts more of the sixteen than any of the four walkers does.
+- **Any other verdict** names just those of the four walkers' habits that predict at least half of
+  the answers, more than accurate navigation does, and no fewer than another of the four. With none
+  to name, it's "accurate" if at least half are right, and otherwise "no pattern".
+- **With or without a hunch,** you're only likened to a walker who predicts at least half of your
+  answers, and a perfect game never gets a habit. An imagined route is only put down to a habit that
+  the verdict named.
+- **Each of the first ten walks** is picked for that visitor's answers before it. Of the four
+  walkers, the two who fit those best disagree about it, and they give at least three different
+  answers in all. If several tie, only two of them are sure to disagree. No walk counts twice in a
+  game. The first six have three legs and the next four have four, with at most one turn of 135°.
+- **Each of the six more** is picked for that same hunch, which is sure of an answer that none of
+  the four gives, and gives no key more than twice. Each has three legs, with at most one turn of
+  135°.
 - **A visitor who always answers as one of the four walkers does** gets that walker's verdict.
 - **A walk is only asked about** once the game has gone through each of its turns and strides, in
   order. The view passes the current one on to be flashed, and moves on only when its timer fires.
@@ -53,29 +84,33 @@ Space, Enter or Esc goes back. Ctrl-Z does nothing.
   very prompt. Until then the walk and the answers stand still behind the prompt, and no flash is
   shown. That the terminal library doesn't act on Ctrl-C or Ctrl-Z by itself is only tested.
 - **No map is shown** before its walk has been answered. Only the practice walk's comes before the
-  tenth answer. The summary and the other maps are given that visitor's ten answers.
+  tenth answer. Neither a map nor the summary is shown at the offer, or from the start of walk 11
+  until the sixteenth answer. The summary and the other maps are given that visitor's answers.
 
 The proofs stop at the code that draws and reads keys: they cover what it's given, and not what
-appears. They take the three mistaken walkers' answers as they come, and don't show that the game
+appears. They take the eleven mistaken walkers' answers as they come, and don't show that the game
 never panics or that the search for a walk ends.
 
 ## What's only tested
-- The routes that the walkers imagine, what the three mistaken ones answer, and when they'd be
+- The routes that the walkers imagine, what the eleven mistaken ones answer, and when they'd be
   unsure. These are compared with a separate model, on every walk that could be asked.
 - That the imagined route has home where you pointed, for every walk that can be picked, every key
   and every verdict.
 - That a walk to pick is always found, and that the picks find an unsteady player's habit in most
-  games, seldom one in someone who guesses, and none in someone who leans on one key.
+  games, seldom one in someone who guesses, and none in someone who leans on one key, even after
+  sixteen walks. That a steady player with a hunch's habit is told so in most games.
 - The screen, on samples: the flashes and how long they last, where each key is pictured and which
   way it points, the summary's words, marks and scores for each kind of verdict, and each remark
   beside a map. Maps are read back from their dots, to see that both routes are whole, share one
   scale and have home where their captions say, with a dotted line to it.
 - That a key held into the question isn't its answer, at the usual repeat rates, and that the next
   key to go down is.
+- The offer: its words and keys, that it and the rests don't give the hunch away, and that the
+  summary of sixteen walks fits 80 by 24.
 - That no control key ends a game unasked, even with Alt.
 - The prompts: their words, which keys bring them up and which go back, that a flash then gets its
   whole time again, the exit codes, and that a signal still ends the program.
-- That `--seed` and `--pace` work, that a seed's walks don't change from one version to the next,
-  and that the terminal is put back.
+- That `--seed` and `--pace` work, that a seed's first ten walks don't change from one version to
+  the next, and that the terminal is put back.
 
 The game hasn't been tried on real visitors. NOTES.md has the rest of its rules.
