@@ -3,7 +3,7 @@
 ## Open questions
 - Should "feels a third of each turn" take more to bear out? On the walks that can test it, it only
   ever answers Z, X or C. Simulated players who guess among those three keys were told that they
-  have it in 52 games of 2,000. For now it takes four of six, as the ticket says.
+  have it in about 1 game in 40. For now it takes four of six, as the ticket says.
 
 ## Rules that must always hold
 1. The answer that's marked right is where home really is, from the way I'm facing at the end.
