@@ -1,9 +1,9 @@
 # Notes
 
 ## Open questions
-- Should "feels a third of each turn" take more to bear out? On the walks that can test it, it only
-  ever answers Z, X or C. Simulated players who guess among those three keys were told that they
-  have it in about 1 game in 40. For now it takes four of six, as the ticket says.
+- Should five matches be enough after stopping at 11 to 15 walks? The ticket for stopping early says
+  that it takes five, but that's under half of those answers, which rule 7 forbids. For now rule 7
+  wins: it takes 6 of 11 or 12, 7 of 13 or 14, and 8 of 15.
 
 ## Rules that must always hold
 1. The answer that's marked right is where home really is, from the way I'm facing at the end.
@@ -20,6 +20,8 @@
 9. If I go back from the prompt, my answers and my walk are as they were, and I miss no flash.
 10. I'm only told that I have a hunch's habit if it was chosen from my first ten answers alone, and
     then predicted at least four of my next six.
+11. If I stop early, my summary and maps cover every walk that I answered, and no other.
+12. My game is only cut short at a rest if I confirm with Y.
 
 ## Other rules
 - Walks 7 to 10 have four legs, and the others have three. A leg is 1 to 6 strides, and a turn is
@@ -34,17 +36,21 @@
   every key. A hunch's walker who is unsure predicts no answer for that walk.
 - The hunch is whichever of README.md's eight predicts the most of the first ten answers, and the
   earliest if they tie. It has to predict at least 4, and more than each of the four walkers.
-- The offer comes once. After K, nothing speaks of the hunch. K does nothing on any other screen.
+- The offer comes once. If it's skipped, or the six are cut short, nothing speaks of the hunch.
+- K works in either case, at the offer and at every rest from the fifth answer on. Only those
+  screens name it, and it does nothing on any other. There's no way back into a stopped game.
 - From the offer until the summary, nothing shows what the hunch is, or any score or map.
 - Each of the six walks is drawn at random from those that are new to the game, and where the hunch
   is sure of an answer that none of the four gives. It gives no key more than twice in the six.
   Where it can, the picker also avoids having one of the four give the same answer an eighth time.
 - Accepting an offer changes the walks that a seed gives later visitors. Skipping it doesn't.
+  After an early stop, they get the walks that they would have after starting over at that rest.
 - The last pointing key that went down during a walk or a prompt doesn't count until it has been
   quiet for 750 ms, and the screen asks the player to let go. Any other key counts at once. A
   keyboard that's set to wait longer than that before it repeats can still answer by itself.
-- A prompt hides the screen that it interrupts, and says that the game will be lost. Y and N work in
-  either case. A key that doesn't answer it leaves it as it is, even Ctrl-Q or Ctrl-C.
+- A prompt hides the screen that it interrupts, and says that the game will be lost, or for K that
+  the remaining walks will be skipped. Y and N work in either case. A key that doesn't answer it
+  leaves it as it is, even Ctrl-Q or Ctrl-C.
 - The key that goes back from a prompt does nothing more. A flash is then shown for its full time.
 - On the welcome screen, Ctrl-Q and Ctrl-C quit at once, and Esc does nothing.
 - The exit code is 0 after Ctrl-Q, and 130 after Ctrl-C. A signal or a hang-up ends the program
@@ -53,9 +59,10 @@
 - The habit that predicts the most answers is the one named, if that's at least 5, and habits that
   tie are all named. With none to name, 5 right answers count as navigating accurately, and fewer as
   no pattern. After sixteen walks, a hunch that's borne out is named alone. Otherwise the four are
-  judged on all sixteen, with 8 in place of 5, whatever the hunch scored.
+  judged on all sixteen, with 8 in place of 5, whatever the hunch scored. After an early stop,
+  they're judged on all the answers given, with half of those in place of 5 if that's more.
 - The summary always shows all four walkers' scores, whichever is named, and then the hunch's if it
-  was tested.
+  was tested on all six. Each row has a mark for each answer, with any after the tenth set apart.
 - Maps are turned so that the walker ends up facing the top, and each pair has one scale. Someone
   who still faces the way they set off imagines the true route with its first leg pointing up, and
   someone who points away from home imagines it turned half round.
