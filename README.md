@@ -34,6 +34,9 @@ it, and the other habits at one. A habit that's between or beyond those, or a mi
 missed or taken for another. The six walks test a hunch against the first four walkers, and not
 against the strengths next to it. A small steady error can cost many right answers.
 
+Someone who guesses among the three keys behind them (Z, X and C) is now and then told that they
+feel a third of each turn, since that walker gives no other answer on the walks that can test it.
+
 ## Running it
     stet build
     tmp/main
