@@ -11,10 +11,9 @@ pub const rounds_with_test = 16
 const min_matches_for_hunch = 4
 const min_matches_to_bear_out = 4
 
-// Someone who only guesses matches a given walker this often in under 0.5% of games.
-fn min_matches(rounds: [Round]) -> Size {
-  if rounds.size == rounds_with_test { 8 } else { 5 }
-}
+// Five, or half of the answers if that's more. Someone who only guesses matches a given walker this
+// often in under 0.5% of games.
+fn min_matches(rounds: [Round]) -> Size { max(5, rounds.size.ceil_div(2)) }
 
 pub data Round { question: Question, pointed: Direction }
 
@@ -104,7 +103,7 @@ pub fn judge(rounds: [Round]) -> Verdict {
 
   // A visitor is only told that they point like a walker who predicts at least half their answers.
   claim every walker in Walker.all {
-    if rounds.size is 10 | 16 and likens_to(result, walker) {
+    if likens_to(result, walker) {
       2 * rounds.count(round => round.pointed == round.question.answer_of(walker)) >= rounds.size
     }
   }
@@ -125,7 +124,7 @@ pub fn judge(rounds: [Round]) -> Verdict {
   }
 
   // The habits that are named are just those that fit best, each once, and there's at least one.
-  // With none to name, it takes five right answers to be called accurate, or eight of sixteen.
+  // With none to name, it takes five right answers to be called accurate, or half of over ten.
   claim match result {
     :habits(named) => named.size > 0 and every habit in Walker.all {
       named.count(each => each == habit) == if fits_best(rounds, habit) { 1 } else { 0 }
@@ -148,7 +147,7 @@ spec fn bears_out(rounds: [Round], hunch: Hunch) -> Bool {
 }
 
 spec fn enough(rounds: [Round]) -> Int {
-  if rounds.size == 16 { 8 } else { 5 }
+  if rounds.size <= 10 { 5 } else { (rounds.size + 1) / 2 }
 }
 
 spec fn likens_to(verdict: Verdict, walker: Walker) -> Bool {

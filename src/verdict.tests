@@ -82,3 +82,16 @@ test "four of six bear out a hunch, and otherwise a walker needs eight of sixtee
 test "a hunch that hasn't been tested is never named" {
   expect judge(rounds_of(7, "ZXZCCXCXCX", each("", "hhhhh"))) == :no_pattern
 }
+
+test "however many walks were answered, it takes five matches, and at least half" {
+  (size, needed) =
+    each((5, 5), (6, 5), (9, 5), (10, 5), (11, 6), (12, 6), (13, 7), (14, 7), (15, 8), (16, 8))
+  (walker, verdict) =
+    each((Walker.accurate, Verdict.accurate), (Walker.mirrored, Verdict.habits([:mirrored])))
+  question = telling_question()
+  var rounds = List.filled(needed, Round { question, pointed: question.answer_of(walker) })
+  rounds.grow_to(size, Round { question, pointed: :ahead })
+  expect judge(rounds) == verdict
+  rounds[0].pointed = :ahead
+  expect judge(rounds) == :no_pattern
+}
