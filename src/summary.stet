@@ -43,6 +43,22 @@ table hunch_explanation(hunch: Hunch) -> Str {
   :adds_half         => "A turn of 90° feels like 135°, so the corners seem much sharper."
 }
 
+table in_words(walks: Size) -> Str {
+  5    => "Five"
+  6    => "Six"
+  7    => "Seven"
+  8    => "Eight"
+  9    => "Nine"
+  10   => "Ten"
+  11   => "Eleven"
+  12   => "Twelve"
+  13   => "Thirteen"
+  14   => "Fourteen"
+  15   => "Fifteen"
+  16   => "Sixteen"
+  else => panic("a summary is of 5 to 16 walks")
+}
+
 pub fn show(rounds: [Round]) {
   result = judge(rounds)
   trial = Trial.of(rounds)
@@ -62,8 +78,11 @@ pub fn show(rounds: [Round]) {
   })
 
   if trial is some(tested) { ui.text(outcome(tested), align: :center) }
-  count = if trial is none { "Ten" } else { "Sixteen" }
-  ui.text("{count} walks give a hint, not a diagnosis.", style: muted, align: :center)
+  ui.text(
+    "{in_words(rounds.size)} walks give a hint, not a diagnosis.",
+    style: muted,
+    align: :center,
+  )
 }
 
 fn headline(result: Verdict) -> Text {

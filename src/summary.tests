@@ -146,3 +146,39 @@ test "a tie of three fits the screen beside a hunch too" {
   expect lines[2] == "who confuses left and right." and lines.size == 14
   expect lines[13] == "Sixteen walks give a hint, not a diagnosis."
 }
+
+test "a short game has a mark for each walk" {
+  expect lines_for(rounds_like("mamm-mm")) == [
+    "You pointed home on 1 of 7 walks.",
+    "You point like someone who confuses left and right.",
+    "The walk keeps its shape, but is flipped as if in a mirror.",
+    "Your answers matched an imaginary walker who…",
+    "navigates accurately     · ● · · · · ·   1",
+    "underestimates turns     · · · · · · ·   0",
+    "forgets early legs       · · · · · · ·   0",
+    "confuses left and right  ● · ● ● · ● ●   5",
+    "Seven walks give a hint, not a diagnosis.",
+  ]
+}
+
+test "an unfinished test has its marks set apart, but no row or word for the hunch" {
+  expect lines_for(rounds_of(7, "ZXZCCXCXCX", "hhhhm")) == [
+    "You pointed home on 0 of 15 walks.",
+    "You have a sense of direction all your own.",
+    "None of our walkers matched you often enough to rule out luck.",
+    "Your answers matched an imaginary walker who…",
+    "navigates accurately     · · · · · · · · · · │ · · · · ·   0",
+    "underestimates turns     · · ● ● · · · · · · │ · · · · ·   2",
+    "forgets early legs       · · · · · ● · · · · │ · · · · ·   1",
+    "confuses left and right  · · · · · · · · ● · │ · · · · ●   2",
+    "Fifteen walks give a hint, not a diagnosis.",
+  ]
+}
+
+test "the last line says how many walks were answered" {
+  words = "Five Six Seven Eight Nine Ten Eleven Twelve Thirteen Fourteen Fifteen Sixteen"
+  for at, word in words.words().list() {
+    expect lines_for(rounds_like("a".repeat(5 + at))).last()
+      == "{word} walks give a hint, not a diagnosis."
+  }
+}
