@@ -15,6 +15,9 @@ const practice = Question.of([Leg { turn: 0, strides: 4 }, Leg { turn: 2, stride
 // before the first repeat, and is 660 ms at most unless someone has changed the setting.
 const max_repeat_gap = 750ms
 
+// With fewer answers than this, no walker could match often enough for a verdict.
+const min_rounds_to_stop = 5
+
 data Press { way: Direction, time: Duration }
 
 pub type Stage =
@@ -27,9 +30,9 @@ pub type Stage =
   | summary
   | reviewing(Size)
 
-// What a visitor is asked to confirm, since it would lose their game. To interrupt is to quit with
-// Ctrl-C, which has its own exit code.
-pub type Prompt = start_over | quit | interrupt
+// What a visitor is asked to confirm, since it would lose their game or cut it short. To interrupt
+// is to quit with Ctrl-C, which has its own exit code.
+pub type Prompt = start_over | quit | interrupt | stop
 
 pub type Game {
   pub readonly stage: Stage = :welcome,
@@ -39,14 +42,20 @@ pub type Game {
   early_press: Press? = none,  // the last key to go down in a walk or prompt, at its latest repeat
   rng: Rng,
 }
-  // There's no verdict, or map of a walk that counts, until all ten have been answered, or all
-  // sixteen once the eleventh has begun.
+  // There's no verdict, or map of a walk that counts, until five have been answered.
   claim match @stage {
-    :summary | :reviewing(_) => @rounds.size is 10 | 16
+    :summary | :reviewing(_) => 5 <= @rounds.size <= 16
     :offer => @rounds.size == 10
     :resting => @rounds.size < 16 and @rounds.size != 10
     else => @rounds.size < 16
   }
+  // Unless the visitor stops, there's none until all ten have been, or all sixteen once the
+  // eleventh has begun.
+  claim every method except [stop] {
+    if @stage.is_over() and not (old @stage).is_over() { @rounds.size is 10 | 16 }
+  }
+  // A visitor is only asked about stopping at a rest, from the fifth answer on.
+  claim if @prompt == :stop { @stage == :resting and @rounds.size >= 5 }
   // It takes a hunch to go beyond ten walks.
   claim if @stage == :offer or @rounds.size > 10 { hunch_from(@rounds) is not none }
   claim if @stage is :reviewing(round) { round < @rounds.size }
@@ -72,13 +81,15 @@ pub type Game {
   claim every method except [point] { @early_press == old @early_press }
   // A visitor who hasn't begun has nothing to lose.
   claim if @stage == :welcome { @prompt is none }
-  claim every method except [ask, go_back, start_over] { @prompt == old @prompt }
+  claim every method except [ask, go_back, start_over, stop] { @prompt == old @prompt }
   // Nothing moves behind a prompt, and the walks to come aren't changed by it.
-  claim every method except [start_over] {
+  claim every method except [start_over, stop] {
     if old @prompt is not none {
       identical(self, Game { ..old self, prompt: @prompt, early_press: @early_press })
     }
   }
+
+pub spec fn Stage.is_over(self) -> Bool { self is :summary | :reviewing(_) }
 
 spec fn is_well_picked(question: Question, played: [Round]) -> Bool {
   if played.size < 10 { return picker.is_good_pick(question, played) }
@@ -92,7 +103,8 @@ spec fn may_follow(stage: Stage, before: Stage) -> Bool {
     :pointing(question) => was_showing(before, question, walk.cues(question.walk).size - 1)
     :practice_map(round) => before == :pointing(round.question)
     :resting | :offer => before is :pointing(_)
-    :summary | :reviewing(_) => before is :pointing(_) | :offer | :summary | :reviewing(_)
+    :summary => before is :pointing(_) | :resting | :offer | :summary | :reviewing(_)
+    :reviewing(_) => before is :summary | :reviewing(_)
     :welcome => true
   }
 }
@@ -143,6 +155,20 @@ pub fn Game.skip_offer(edit self) {
   )
 
   if @stage == :offer { @stage = :summary }
+}
+
+pub fn Game.can_stop(self) -> Bool { @stage == :resting and @rounds.size >= min_rounds_to_stop }
+
+// Skips the remaining walks, once the visitor has confirmed it.
+pub fn Game.stop(edit self) {
+  proved require @prompt == :stop
+
+  // It keeps every answer and draws no walk, so later visitors get those that they would have if
+  // this one had started over.
+  claim identical(self, Game { ..old self, stage: :summary, prompt: none })
+
+  @prompt = none
+  @stage = :summary
 }
 
 // The summary and the maps after it form a ring of pages.
@@ -249,6 +275,7 @@ pub fn Game.total_rounds(self) -> Size {
 
 pub fn Game.ask(edit self, prompt: Prompt) {
   proved require @stage != :welcome and @prompt is none
+  proved require prompt != :stop or @can_stop()
   claim identical(self, Game { ..old self, prompt })
 
   @prompt = prompt

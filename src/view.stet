@@ -2,7 +2,7 @@
 import extra/term_ui as ui
 import extra/tui { Style }
 import ./flash
-import ./game { Game, Prompt, Stage }
+import ./game { Game, Prompt }
 import ./keypad
 import ./maps
 import ./summary
@@ -51,10 +51,7 @@ pub fn show(edit game: Game, pace: Duration) {
     })
 
     ui.separator()
-    ui.label(
-      if game.prompt is none { key_hints(game.stage) } else { "Y: yes    N: no" },
-      align: :center,
-    )
+    ui.label(if game.prompt is none { key_hints(game) } else { "Y: yes    N: no" }, align: :center)
   })
 
   // A prompt drops the timer, so the flash that it hid gets its whole time again.
@@ -71,7 +68,6 @@ fn handle_stage_keys(edit game: Game) {
   proved require game.prompt is none
 
   if ui.is_pressed(:char(' ')) or ui.is_pressed(:enter) { game.go_on() }
-  if ui.is_pressed(:char('k')) or ui.is_pressed(:char('K')) { game.skip_offer() }
   if ui.is_pressed(:right) { game.turn_page(1) }
   if ui.is_pressed(:left) { game.turn_page(-1) }
   if game.stage == :welcome {
@@ -83,13 +79,19 @@ fn handle_stage_keys(edit game: Game) {
     game.ask(:quit)
   } else if ui.is_pressed(:char('c'), mods: :ctrl) {
     game.ask(:interrupt)
+  } else if ui.is_pressed(:char('k')) or ui.is_pressed(:char('K')) {
+    if game.can_stop() { game.ask(:stop) } else { game.skip_offer() }
   }
 }
 
 fn handle_prompt_keys(edit game: Game) {
   if ui.is_pressed(:char('y')) or ui.is_pressed(:char('Y')) {
-    // Quitting leaves the prompt in place, for main to choose the exit code by.
-    if game.prompt == :start_over { game.start_over() } else { ui.quit() }
+    match game.prompt {
+      some(:start_over) => game.start_over()
+      some(:stop) => game.stop()
+      // Quitting leaves the prompt in place, for main to choose the exit code by.
+      else => ui.quit()
+    }
   } else if ui.is_pressed(:char('n'))
       or ui.is_pressed(:char('N'))
       or ui.is_pressed(:char(' '))
@@ -149,6 +151,9 @@ fn show_stage(game: Game) {
       show_last_answer(game)
       ui.text("Press Space for walk {game.rounds.size + 1}.", style: heading, align: :center)
       ui.text("You'll see how you did at the end.", style: muted, align: :center)
+      if game.can_stop() {
+        ui.text("Press K to stop here, and see it now.", align: :center)
+      }
     })
     :offer => centered(() => {
       show_last_answer(game)
@@ -166,10 +171,16 @@ fn show_last_answer(game: Game) {
   ui.text("You pointed {round.pointed.arrow} {round.pointed.words}.", align: :center)
 }
 
+table prompt_words(prompt: Prompt) -> (Str, Str) {
+  :start_over         => ("start over", "This game will be lost.")
+  :quit or :interrupt => ("quit", "This game will be lost.")
+  :stop               => ("stop here", "The remaining walks will be skipped, and you'll see how you did.")
+}
+
 fn show_prompt(prompt: Prompt) {
-  action = if prompt == :start_over { "start over" } else { "quit" }
+  (action, stake) = prompt_words(prompt)
   ui.text("Do you want to {action}?", style: heading, align: :center)
-  ui.text("This game will be lost.", align: :center)
+  ui.text(stake, align: :center)
   ui.text("Press Y to {action}. Press N, Space, Enter or Esc to go back.", align: :center)
 }
 
@@ -206,17 +217,18 @@ fn progress(game: Game) -> Text {
     :practice_map(_) => "Practice"
     :watching(_, _) | :pointing(_) => "Walk {game.rounds.size + 1} of {total}"
     :resting | :offer => "{game.rounds.size} of {total} done"
-    :reviewing(round) => "Map {round + 1} of {total}"
+    :reviewing(round) => "Map {round + 1} of {game.rounds.size}"
     :welcome | :summary => ""
   }
 }
 
-fn key_hints(stage: Stage) -> Str {
-  match stage {
+fn key_hints(game: Game) -> Str {
+  match game.stage {
     :welcome => "Space: start with a practice walk    Ctrl-Q: quit"
     :watching(_, _) => "Keep track of where home is"
     :pointing(_) => "Press a letter, or use the number pad    Esc: start over"
     :practice_map(_) => "Space: begin the ten walks that count    Esc: start over"
+    :resting if game.can_stop() => "Space: next walk    K: stop here    Esc: start over"
     :resting => "Space: next walk    Esc: start over"
     :offer => "Space or Enter: six more walks    K: skip    Esc: start over"
     :summary => "Space: see your routes    Esc: next visitor"

@@ -304,18 +304,21 @@ test "starting over in mid-flash gives the new walk's first cue its whole time" 
   expect visit.wait(1ms).contains("Walk 4 strides")
 }
 
+// What a rest says below the last answer. It names K from the fifth on.
+fn words_at_rest(done: Int) -> List<Text> {
+  next: List<Text> = ["Press Space for walk {done + 1}.", "You'll see how you did at the end."]
+  if done < 5 { return next + ["Space: next walk Esc: start over"] }
+  next + ["Press K to stop here, and see it now.", "Space: next walk K: stop here Esc: start over"]
+}
+
 test "the screen between walks doesn't give away whether the answer was right" {
   walker = each(Walker.accurate, Walker.mirrored)
   var visit = ready_visit()
   for done in 1..10 {
     way = visit.watch().answer_of(walker)
-    expect words_on(visit.press(letters[way.eighths()])) == [
-      "Point the Way Home {done} of 10 done",
-      "You pointed {way.arrow} {way.words}.",
-      "Press Space for walk {done + 1}.",
-      "You'll see how you did at the end.",
-      "Space: next walk Esc: start over",
-    ]
+    expect words_on(visit.press(letters[way.eighths()]))
+      == ["Point the Way Home {done} of 10 done", "You pointed {way.arrow} {way.words}."]
+        + words_at_rest(done)
   }
 }
 
@@ -374,14 +377,17 @@ test "the maps follow the summary, and lead back to it" {
   expect visit.press(left_arrow).contains("Map 10 of 10")
 }
 
-test "no key shows a map before the last answer, but for the practice walk's" (choices: List<u8>) {
-  var visit = ready_visit()
+test "no key shows a map before the game's end, but for the practice walk's" (choices: List<u8>) {
+  var visit = ready_visit(), last_round = 10
   _ = visit.screen()
   for choice in choices {
+    was_asked_to_stop = visit.game.prompt == :stop
     events = visit.session.active_events()
     visit.session.send_event(events[choice % events.size])
     screen = visit.wait(pace)
-    if screen.contains("true route") and visit.game.rounds.size < 10 {
+    if was_asked_to_stop and visit.game.stage == :summary { last_round = visit.game.rounds.size }
+    if visit.game.stage == :welcome { last_round = 10 }
+    if screen.contains("true route") and visit.game.rounds.size < last_round {
       expect screen.contains("Practice")
         and screen.contains("From home, walk 4, right 90°, walk 4\n")
     }
@@ -646,13 +652,9 @@ test "six more walks bear out a hunch, and sixteen maps follow" {
     way = Direction.all[(question.right_answer.eighths() + turned).floor_mod(8)]
     rest = visit.press(letters[way.eighths()])
     if number == 16 { break }
-    expect words_on(rest) == [
-      "Point the Way Home {number} of 16 done",
-      "You pointed {way.arrow} {way.words}.",
-      "Press Space for walk {number + 1}.",
-      "You'll see how you did at the end.",
-      "Space: next walk Esc: start over",
-    ]
+    expect words_on(rest)
+      == ["Point the Way Home {number} of 16 done", "You pointed {way.arrow} {way.words}."]
+        + words_at_rest(number)
   }
 
   screen = visit.screen()
@@ -781,7 +783,7 @@ test "each hunch can be named, and is explained" {
   expect screen.contains("You point like someone who {words}.") and screen.contains(explanation)
 }
 
-test "K does nothing but at the offer" {
+test "K does nothing but at the offer and the later rests" {
   var newcomer = Visit.new()
   welcome_screen = newcomer.screen()
   expect newcomer.press("kK") == welcome_screen
@@ -791,14 +793,16 @@ test "K does nothing but at the offer" {
   expect visit.press("kK") == screen
 }
 
-test "once the six have begun, neither K nor an arrow cuts them short" {
+test "once the six have begun, neither K alone nor an arrow cuts them short" {
   var visit = offered_visit()
   slips = "kK{left_arrow}{right_arrow}{right_arrow}"
   for done in 11..16 {
     _ = visit.watch()
     expect visit.press(slips).contains("Which way is home?")
     _ = visit.press("w")
-    expect visit.press(slips).contains("{done} of 16 done")
+    rest = visit.press("{left_arrow}{right_arrow}{right_arrow}")
+    expect rest.contains("{done} of 16 done") and visit.game.stage == :resting
+    expect visit.press(slips).contains("Do you want to stop here?") and visit.press("n") == rest
   }
 }
 
@@ -815,4 +819,49 @@ test "a key that's held through walk 11 isn't its answer" {
   question = visit.hold_into_question(hold)
   expect visit.game.stage == :pointing(question) and visit.screen().contains("Let go of the key")
   expect visit.press("w").contains("11 of 16 done")
+}
+
+// Returns a visit at its first rest that names K. It has answered as the mirrored walker does.
+fn stoppable_visit() -> Visit {
+  var visit = ready_visit(seed: 7)
+  _ = visit.answer("QADEZ")
+  visit
+}
+
+test "K does nothing until five walks have been answered" {
+  var visit = ready_visit(seed: 7)
+  for key in "QADE".chars {
+    rest = visit.answer("{key}")
+    expect not rest.contains("K") and visit.press("kK") == rest
+  }
+
+  house = visit.press(" ")
+  expect house.contains("Walk 5 of 10") and visit.press("kK") == house
+  _ = visit.watch()
+  question = visit.screen()
+  expect visit.press("kK") == question
+  expect visit.press("Z").contains("K: stop here")
+}
+
+test "K asks first, and says what will be skipped" {
+  var visit = stoppable_visit()
+  expect words_on(visit.press(each("k", "K"))) == [
+    "Point the Way Home 5 of 10 done",
+    "Do you want to stop here?",
+    "The remaining walks will be skipped, and you'll see how you did.",
+    "Press Y to stop here. Press N, Space, Enter or Esc to go back.",
+    "Y: yes N: no",
+  ]
+}
+
+test "K and Y lead to the summary of five walks and their maps, and never to walk 6" {
+  var visit = stoppable_visit()
+  _ = visit.press("K")
+  screen = visit.press(each("y", "Y"))
+  expect screen.contains("You pointed home on 0 of 5 walks.") and scores_on(screen) == [0, 0, 0, 5]
+  expect screen.contains("You point like someone who confuses left and right.")
+  expect screen.contains("Five walks give a hint") and not visit.session.has_quit()
+  for number in 1..=5 { expect visit.press(" ").contains("Map {number} of 5\n") }
+  expect visit.screen().contains("From home, walk 4, left 90°, walk 6, right 90°, walk 1\n")
+  expect visit.press(" ") == screen
 }
