@@ -105,6 +105,17 @@ test "nor does one at the offer" {
   expect Stdout.out.utf8_lossy().count("Can you find your way home") == 1
 }
 
+test "nor does one at K's prompt, or cut the game short" {
+  set_time_limit(120s)
+  slip = "{each("", "\x1b")}{Char(u8(each(0..32)))}"
+  keys: List<Str> = List.filled_by(12, at => if at % 2 == 0 { " " } else { "x" })
+  Signals.after(1m, :term)
+  _ = run_with_keys(keys + ["k", slip[..]])
+  expect Signals.exit_signal == :term and Stdout.out.contains("Do you want to stop here?")
+  expect not Stdout.out.contains("give a hint")
+  expect Stdout.out.utf8_lossy().count("Can you find your way home") == 1
+}
+
 test "no other key that types a character loses the game, with Alt or without" {
   set_time_limit(120s)
   expect game_survives(["{each("", "\x1b")}{Char(u8(each(32..=127)))}"])

@@ -1,7 +1,7 @@
 // A Session runs the view with no terminal.
 import random
 import ./direction { Direction }
-import ./helpers { answer_like, rounds_of }
+import ./helpers { answer_like, rounds_of, walk_of }
 import ./hunches { Hunch }
 import ./picker
 import ./walkers { Question, Walker }
@@ -428,18 +428,30 @@ test "Esc and Y work in a walk, at its question, between walks and among the map
 }
 
 // Every screen but the welcome.
-type Place = walk | practice_map | question | rest | summary | third_map | offer | twelfth_walk
+type Place =
+  | walk
+  | practice_map
+  | question
+  | rest
+  | fifth_rest
+  | summary
+  | third_map
+  | offer
+  | twelfth_walk
+  | early_summary
 
 fn visit_at(place: Place) -> Visit {
   var visit = match place {
     :walk => Visit.new()
+    :fifth_rest | :early_summary => stoppable_visit()
     :offer | :twelfth_walk => offered_visit()
     else => ready_visit()
   }
 
   match place {
     :walk => _ = visit.press(" ")
-    :practice_map | :offer => {}
+    :practice_map | :fifth_rest | :offer => {}
+    :early_summary => _ = visit.press("ky")
     :question => _ = visit.watch()
     :rest | :twelfth_walk => _ = visit.answer("W")
     :summary | :third_map => _ = visit.play_like(:mirrored)
@@ -487,13 +499,17 @@ test "N, Space, Enter and Esc go back, and do nothing more" {
 
 test "every other key leaves the prompt up" {
   var visit = visit_at(each(Place.all))
-  prompt = visit.press(each(escape, ctrl_q, ctrl_c))
-  before = copy visit.game
+  visit.expect_prompt_to_stay(each(escape, ctrl_q, ctrl_c))
+}
+
+fn Visit.expect_prompt_to_stay(edit self, opener: Str) {
+  prompt = @press(opener)
+  before = copy @game
   typed = List.filled_by(128, code => "{Char(u8(code))}")
   for key in typed + [left_arrow, right_arrow, "\x1by", "\x1bn"] {
     if key is "y" | "Y" | "n" | "N" | " " | "\r" | "\x1b" { continue }
-    expect visit.press(key) == prompt and not visit.session.has_quit()
-    expect visit.game.prompt == before.prompt
+    expect @press(key) == prompt and not @session.has_quit()
+    expect @game.prompt == before.prompt
   }
 }
 
@@ -788,7 +804,7 @@ test "K does nothing but at the offer and the later rests" {
   welcome_screen = newcomer.screen()
   expect newcomer.press("kK") == welcome_screen
 
-  var visit = visit_at(each(Place.all.filter(place => place != :offer)))
+  var visit = visit_at(each(Place.all.filter(place => place is not :offer | :fifth_rest)))
   screen = visit.screen()
   expect visit.press("kK") == screen
 }
@@ -864,4 +880,124 @@ test "K and Y lead to the summary of five walks and their maps, and never to wal
   for number in 1..=5 { expect visit.press(" ").contains("Map {number} of 5\n") }
   expect visit.screen().contains("From home, walk 4, left 90°, walk 6, right 90°, walk 1\n")
   expect visit.press(" ") == screen
+}
+
+test "after an early stop, the next visitor has ten new walks, and can't stop at once" {
+  var visit = visit_at(:early_summary)
+  for key in [escape, "Y"] { _ = visit.press(key) }
+  _ = visit.answer("C")
+  question = visit.watch()
+  expect visit.screen().contains("Walk 1 of 10")
+  expect question.walk == walk_of([(0, 6), (-2, 5), (3, 1)])
+  rest = visit.press("W")
+  expect rest.contains("1 of 10 done") and visit.press("kK") == rest
+}
+
+test "going back from K's prompt leaves the game as it was" {
+  var visit = stoppable_visit(), undisturbed = stoppable_visit()
+  rest = visit.screen()
+  prompt = visit.press("K")
+  for key in ["K", "W", right_arrow] { expect visit.press(key) == prompt }
+  expect visit.press(each("n", "N", " ", "\r", escape)) == rest
+  screen = visit.answer("CQEZD")
+  expect scores_on(screen) == [0, 0, 0, 10] and screen == undisturbed.answer("CQEZD")
+}
+
+test "every other key leaves K's prompt up too" {
+  var visit = stoppable_visit()
+  visit.expect_prompt_to_stay("k")
+}
+
+test "a short game takes five matches for a verdict" {
+  (keys, right, scores, words) = each(
+    ("EQAZEWW", "4 of 7", [4, 0, 0, 0], "all your own"),
+    ("EQAZWW", "5 of 6", [5, 0, 0, 1], "someone who navigates accurately."),
+    ("QADEZZEQD", "4 of 9", [4, 1, 1, 5], "someone who confuses left and right."),
+  )
+  var visit = ready_visit(seed: 7)
+  _ = visit.answer(keys)
+  screen = visit.press("KY")
+  expect screen.contains("You pointed home on {right} walks.") and screen.contains(words)
+  expect scores_on(screen) == scores and marks_on(screen) == List.filled(4, (keys.size, 0))
+  expect visit.press(left_arrow).contains("Map {keys.size} of {keys.size}\n")
+}
+
+// Counts the marks in each of the summary's rows, before the bar and after it.
+fn marks_on(screen: Str) -> List<(Int, Int)> {
+  rows = screen.lines().filter(line => line.contains("·") or line.contains("●"))
+  rows.map(row => {
+    (before, after) = row.cut_text("│")
+    (count_marks(before), count_marks(after else ""))
+  })
+}
+
+fn count_marks(text: Str) -> Int { text.count("·") + text.count("●") }
+
+test "nothing speaks of a hunch whose test was cut short, however well it did" {
+  var visit = offered_visit()
+  _ = visit.answer("ZXXQ")
+  expect verdict.hunch_matches(visit.game.rounds[10..], :faces_first_leg) == 4
+  screen = visit.press("KY")
+  expect screen.contains("You pointed home on 0 of 14 walks.") and scores_on(screen) == [0, 2, 1, 1]
+  expect screen.contains("all your own") and not screen.contains("hunch")
+  for number in 1..=14 {
+    map = visit.press(" ")
+    expect map.contains("Map {number} of 14") and map.contains("This route would fit your answer.")
+  }
+
+  expect visit.press(" ") == screen
+}
+
+test "the four walkers are judged on the answers after the tenth too" {
+  var visit = ready_visit(seed: 1)
+  _ = visit.answer("CCZXADAACZAD")
+  screen = visit.press("KY")
+  expect scores_on(screen) == [0, 7, 3, 0] and marks_on(screen) == List.filled(4, (10, 2))
+  expect screen.contains("someone who underestimates turns.")
+  expect screen.contains("Twelve walks give a hint")
+}
+
+test "five matches of eleven are under half, so they earn no verdict" {
+  var visit = ready_visit(seed: 1)
+  _ = visit.answer("CCZXADAACZ")
+  _ = visit.test_hunch(:feels_half, "-")
+  screen = visit.press("KY")
+  expect scores_on(screen) == [0, 5, 1, 0] and screen.contains("all your own")
+}
+
+// Returns a visit at the rest after so many answers.
+fn resting_visit(done: Size) -> Visit {
+  var visit = ready_visit(seed: 7)
+  _ = visit.answer("ZXZCCXCXCXZXXQW"[..done])
+  visit
+}
+
+test "at any rest, a stop gives a mark and a map for each answered walk, and no other" {
+  done = each(5, 6, 7, 8, 9, 11, 12, 13, 14, 15)
+  var visit = resting_visit(done)
+  answered = copy visit.game.rounds
+  screen = visit.press("ky")
+  expect marks_on(screen) == List.filled(4, (min(done, 10), max(done - 10, 0)))
+  for at, round in answered {
+    map = visit.press(" ")
+    expect map.contains("Map {at + 1} of {done}\n")
+    expect map.contains("You pointed {round.pointed.arrow}")
+    expect map.contains("Home was {round.question.right_answer.arrow}")
+    expect visit.press("kywn") == map
+  }
+
+  expect visit.press("\r") == screen and visit.game.rounds == answered
+}
+
+test "a stop gives the next visitor the walks that starting over would have" {
+  done = each(5, 9, 11, 15)
+  var stopped = resting_visit(done), restarted = resting_visit(done)
+  _ = stopped.press("ky ")
+  for key in [escape, "y"] {
+    _ = stopped.press(key)
+    _ = restarted.press(key)
+  }
+
+  expect stopped.answer("CWWWWWWWWWW") == restarted.answer("CWWWWWWWWWW")
+  expect stopped.game.rounds == restarted.game.rounds
 }

@@ -46,6 +46,23 @@ fn main() {
   terminal.add(" ".bytes)
   wait_for(terminal, edit screen, "What you seemed to imagine")
 
+  // The next visitor stops early, after the practice walk and five more.
+  terminal.add("\x1b".bytes)
+  wait_for(terminal, edit screen, "Do you want to start over?")
+  terminal.add("y".bytes)
+  wait_for(terminal, edit screen, "Space: start")
+  for walk in 0..=5 {
+    terminal.add(" ".bytes)
+    wait_for(terminal, edit screen, "Which way is home?")
+    terminal.add("c".bytes)
+    wait_for(terminal, edit screen, if walk == 0 { "Right!" } else { "{walk} of 10 done" })
+  }
+
+  terminal.add("k".bytes)
+  wait_for(terminal, edit screen, "Do you want to stop here?")
+  terminal.add("y".bytes)
+  wait_for(terminal, edit screen, "Five walks give a hint")
+
   // Ctrl-Z mustn't suspend it, or Ctrl-Q would go unread.
   terminal.add("\x1a\x11".bytes)
   wait_for(terminal, edit screen, "Do you want to quit?")
