@@ -174,7 +174,7 @@ fn show_last_answer(game: Game) {
 table prompt_words(prompt: Prompt) -> (Str, Str) {
   :start_over         => ("start over", "This game will be lost.")
   :quit or :interrupt => ("quit", "This game will be lost.")
-  :stop               => ("stop here", "The remaining walks will be skipped, and you'll see how you did.")
+  :stop               => ("stop here", "The remaining walks will be skipped.")
 }
 
 fn show_prompt(prompt: Prompt) {

@@ -864,7 +864,7 @@ test "K asks first, and says what will be skipped" {
   expect words_on(visit.press(each("k", "K"))) == [
     "Point the Way Home 5 of 10 done",
     "Do you want to stop here?",
-    "The remaining walks will be skipped, and you'll see how you did.",
+    "The remaining walks will be skipped.",
     "Press Y to stop here. Press N, Space, Enter or Esc to go back.",
     "Y: yes N: no",
   ]
