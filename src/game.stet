@@ -182,6 +182,15 @@ pub fn Game.turn_page(edit self, step: Int) {
     @stage == old @stage
   }
 
+  // Paging on from the summary passes the map of each answered walk in turn, and then comes back.
+  claim if step == 1 {
+    match old @stage {
+      :summary => @stage == :reviewing(0)
+      :reviewing(at) => @stage == if at + 1 < @rounds.size { :reviewing(at + 1) } else { :summary }
+      else => true
+    }
+  }
+
   page = match @stage {
     :summary => 0
     :reviewing(round) => round + 1
@@ -305,8 +314,13 @@ pub proof fn steady_player_is_told_so(game: Game, walker: Walker) {
     == if walker == :accurate { :accurate } else { :habits([walker]) }
 
   rounds = game.rounds
-  prove verdict.matches(rounds, walker) == 10
-  prove every rival in Walker.all { rival == walker or verdict.matches(rounds, rival) < 10 } by {
+  prove verdict.matches(rounds, walker) == rounds.size
+  prove if rounds.size >= 10 { verdict.matches(rounds[..10], walker) == 10 }
+  prove hunch_from(rounds) is none
+  prove 5 <= rounds.size <= 10
+  prove every rival in Walker.all {
+    rival == walker or verdict.matches(rounds, rival) < rounds.size
+  } by {
     if rival != walker {
       picker.two_walks_rule_out(rival, walker, rounds[0], rounds[1])
     }

@@ -30,6 +30,16 @@ pub fn show(edit game: Game, pace: Duration) {
     old game.stage == :welcome or (old game.prompt is some(:quit | :interrupt) and was_y_pressed())
   }
 
+  // A game is only cut short by a Y at the prompt that asks about stopping. That Y always leads to
+  // the summary, with just the answers that had been given.
+  claim if game.stage.is_over() and not (old game.stage).is_over() {
+    game.rounds.size is 10 | 16 or (old game.prompt == :stop and was_y_pressed())
+  }
+
+  claim if old game.prompt == :stop and was_y_pressed() {
+    game.stage == :summary and game.prompt is none and game.rounds == old game.rounds
+  }
+
   // A prompt hides the stage, and the game stands still behind it unless Y is pressed.
   claim before show_stage(shown) { shown.prompt is none }
   claim old game.prompt is none or is_unmoved(game, old game) or was_y_pressed()
