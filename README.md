@@ -37,6 +37,15 @@ against the strengths next to it. A small steady error can cost many right answe
 Someone who guesses among the three keys behind them (Z, X and C) is now and then told that they
 feel a third of each turn, since that walker gives no other answer on the walks that can test it.
 
+## Stopping early
+Once you've answered five walks, you can press K at any rest between walks, even in the six more.
+It asks first, and Y skips the remaining walks. You then get the summary of the walks that you
+answered, and a map of each, with no way back into the game.
+
+The four walkers are judged on all those answers. It takes five matches, or half of the answers if
+that's more: six of 11 or 12, seven of 13 or 14, and eight of 15. A hunch whose test isn't finished
+is never named or mentioned.
+
 ## Running it
     stet build
     tmp/main
@@ -55,18 +64,18 @@ Num Lock on):
 
 Space or Enter moves on, and ← and → page through the maps. Esc starts over for the next visitor,
 and Ctrl-Q or Ctrl-C quits. Once a game has begun, each of those asks first: Y confirms, and N,
-Space, Enter or Esc goes back. Ctrl-Z does nothing.
+Space, Enter or Esc goes back. So it is with K, which stops early at a rest. Ctrl-Z does nothing.
 
 ## What's proved
 - **The right answer** is where home lies on the exact route. In every walk that's asked, home is at
   least 2 strides that way and at most a quarter as far to either side, so it's never underfoot or
   near a boundary between answers.
 - **The hunch** is chosen as above, from the first ten answers alone, and the tenth leads to the
-  offer just if there is one. It's named just if it then predicts at least four of the next six. In
-  that case it predicts more of the sixteen than any of the four walkers does.
-- **Any other verdict** names just those of the four walkers' habits that predict at least half of
-  the answers, more than accurate navigation does, and no fewer than another of the four. With none
-  to name, it's "accurate" if at least half are right, and otherwise "no pattern".
+  offer just if there is one. It's named just if the next six are all answered, and it predicts at
+  least four. In that case it predicts more of the sixteen than any of the four walkers does.
+- **Any other verdict** names just those of the four walkers' habits that predict at least five
+  answers and at least half, more than accurate navigation does, and no fewer than another of the
+  four. With none to name, it's "accurate" if that many are right, and otherwise "no pattern".
 - **With or without a hunch,** you're only likened to a walker who predicts at least half of your
   answers, and a perfect game never gets a habit. An imagined route is only put down to a habit that
   the verdict named.
@@ -77,7 +86,8 @@ Space, Enter or Esc goes back. Ctrl-Z does nothing.
 - **Each of the six more** is picked for that same hunch, which is sure of an answer that none of
   the four gives, and gives no key more than twice. Each has three legs, with at most one turn of
   135°.
-- **A visitor who always answers as one of the four walkers does** gets that walker's verdict.
+- **A visitor who always answers as one of the four walkers does** gets that walker's verdict, even
+  after stopping early.
 - **A walk is only asked about** once the game has gone through each of its turns and strides, in
   order. The view passes the current one on to be flashed, and moves on only when its timer fires.
 - **A key counts** as an answer only when one is asked for, once, and for the walk that was asked.
@@ -86,9 +96,13 @@ Space, Enter or Esc goes back. Ctrl-Z does nothing.
 - **A game that has begun** is only given up by the view, to start over or to quit, at a Y for that
   very prompt. Until then the walk and the answers stand still behind the prompt, and no flash is
   shown. That the terminal library doesn't act on Ctrl-C or Ctrl-Z by itself is only tested.
-- **No map is shown** before its walk has been answered. Only the practice walk's comes before the
-  tenth answer. Neither a map nor the summary is shown at the offer, or from the start of walk 11
-  until the sixteenth answer. The summary and the other maps are given that visitor's answers.
+- **A game is only cut short** at a rest, from the fifth answer on, by a Y at the prompt that asks
+  about stopping. That Y always leads to the summary. It keeps every answer and draws no walk, and
+  no walk follows until the game starts over.
+- **No map is shown** before its walk has been answered. Unless the visitor stops early, only the
+  practice walk's comes before the tenth answer, and neither a map nor the summary is shown at the
+  offer, or from the start of walk 11 until the sixteenth answer. The summary and the other maps are
+  given that visitor's answers, and paging forward passes each answered walk's map in turn.
 
 The proofs stop at the code that draws and reads keys: they cover what it's given, and not what
 appears. They take the eleven mistaken walkers' answers as they come, and don't show that the game
@@ -101,7 +115,9 @@ never panics or that the search for a walk ends.
   and every verdict.
 - That a walk to pick is always found, and that the picks find an unsteady player's habit in most
   games, seldom one in someone who guesses, and none in someone who leans on one key, even after
-  sixteen walks. That a steady player with a hunch's habit is told so in most games.
+  sixteen walks. That a steady player with a hunch's habit is told so in most games. One exception
+  is known: someone who only presses X and stops after 14 walks gets a habit in about 1 game in
+  2,400.
 - The screen, on samples: the flashes and how long they last, where each key is pictured and which
   way it points, the summary's words, marks and scores for each kind of verdict, and each remark
   beside a map. Maps are read back from their dots, to see that both routes are whole, share one
@@ -110,6 +126,8 @@ never panics or that the search for a walk ends.
   key to go down is.
 - The offer: its words and keys, that it and the rests don't give the hunch away, and that the
   summary of sixteen walks fits 80 by 24.
+- Stopping early: which rests name K and that it brings up the prompt there, the short summary's
+  words and marks, and that the next visitor's walks are those that starting over would give.
 - That no control key ends a game unasked, even with Alt.
 - The prompts: their words, which keys bring them up and which go back, that a flash then gets its
   whole time again, the exit codes, and that a signal still ends the program.
