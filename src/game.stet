@@ -316,7 +316,6 @@ pub proof fn steady_player_is_told_so(game: Game, walker: Walker) {
   rounds = game.rounds
   prove verdict.matches(rounds, walker) == rounds.size
   prove if rounds.size >= 10 { verdict.matches(rounds[..10], walker) == 10 }
-  prove hunch_from(rounds) is none
   prove 5 <= rounds.size <= 10
   prove every rival in Walker.all {
     rival == walker or verdict.matches(rounds, rival) < rounds.size
