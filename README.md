@@ -70,43 +70,44 @@ Space, Enter or Esc goes back. So it is with K, which stops early at a rest. Ctr
 - **The right answer** is where home lies on the exact route. In every walk that's asked, home is at
   least 2 strides that way and at most a quarter as far to either side, so it's never underfoot or
   near a boundary between answers.
-- **The hunch** is chosen as above, from the first ten answers alone, and the tenth leads to the
-  offer just if there is one. It's named just if the next six are all answered, and it predicts at
-  least four. In that case it predicts more of the sixteen than any of the four walkers does.
-- **Any other verdict** names just those of the four walkers' habits that predict at least five
-  answers and at least half, more than accurate navigation does, and no fewer than another of the
-  four. With none to name, it's "accurate" if that many are right, and otherwise "no pattern".
+- **The hunch** is chosen as above, from your first ten answers alone. You get the offer if there is
+  one, and not otherwise. It's named if, and only if, you answer all six more and it predicts at
+  least four. It then predicts more of the sixteen than any of the four walkers does.
+- **Any other verdict** comes from the four walkers. It names the habit that predicts the most of
+  your answers, or all that tie, if that's at least five, at least half, and more than accurate
+  navigation predicts. With none to name, you're "accurate" if at least five and at least half of
+  your answers are right, and otherwise there's "no pattern".
 - **With or without a hunch,** you're only likened to a walker who predicts at least half of your
-  answers, and a perfect game never gets a habit. An imagined route is only put down to a habit that
-  the verdict named.
-- **Each of the first ten walks** is picked for that visitor's answers before it. Of the four
-  walkers, the two who fit those best disagree about it, and they give at least three different
-  answers in all. If several tie, only two of them are sure to disagree. No walk counts twice in a
-  game. The first six have three legs and the next four have four, with at most one turn of 135°.
-- **Each of the six more** is picked for that same hunch, which is sure of an answer that none of
-  the four gives, and gives no key more than twice. Each has three legs, with at most one turn of
-  135°.
-- **A visitor who always answers as one of the four walkers does** gets that walker's verdict, even
+  answers, and a perfect game never gets a habit. An answer on a map is only put down to a habit
+  that the verdict named, and that gives that answer.
+- **Each of the first ten walks** gets at least three different answers from the four walkers. The
+  two who best fit your answers so far disagree about it, or some two of them if several tie. The
+  first six have three legs and the next four have four.
+- **Each of the six more** has three legs and tests that same hunch, which is sure of an answer that
+  none of the four gives. The hunch gives no key more than twice in the six.
+- **No walk** is asked twice in a game, or has more than one turn of 135°.
+- **If you always answer as one of the four walkers does,** you get that walker's verdict, even
   after stopping early.
-- **A walk is only asked about** once the game has gone through each of its turns and strides, in
-  order. The view passes the current one on to be flashed, and moves on only when its timer fires.
+- **You're only asked about a walk** once the game has stepped through each of its turns and
+  strides, in order. Only the timer moves it on. That each step is flashed is only tested.
 - **A key counts** as an answer only when one is asked for, once, and for the walk that was asked.
-  None counts at a prompt. The last pointing key that went down during the walk or a prompt doesn't
-  count until it has been quiet for 750 ms.
-- **A game that has begun** is only given up by the view, to start over or to quit, at a Y for that
-  very prompt. Until then the walk and the answers stand still behind the prompt, and no flash is
-  shown. That the terminal library doesn't act on Ctrl-C or Ctrl-Z by itself is only tested.
+  None counts at a prompt. The last pointing key that the game noticed during a walk or a prompt
+  doesn't count until it has been quiet for 750 ms. That it notices those keys is only tested.
+- **Once you've begun,** the game only starts over or quits at a Y for that very prompt. Until you
+  answer a prompt, your walk and answers stand still behind it, and no flash is shown. That the
+  terminal library doesn't act on Ctrl-C or Ctrl-Z by itself is only tested.
 - **A game is only cut short** at a rest, from the fifth answer on, by a Y at the prompt that asks
-  about stopping. That Y always leads to the summary. It keeps every answer and draws no walk, and
-  no walk follows until the game starts over.
-- **No map is shown** before its walk has been answered. Unless the visitor stops early, only the
-  practice walk's comes before the tenth answer, and neither a map nor the summary is shown at the
-  offer, or from the start of walk 11 until the sixteenth answer. The summary and the other maps are
-  given that visitor's answers, and paging forward passes each answered walk's map in turn.
+  about stopping. Stopping leads to the summary and keeps every answer, and no walk follows until
+  the game starts over.
+- **No map is shown** before you've answered its walk. Unless you stop early, only the practice
+  walk's comes before the tenth answer, and there's no map or summary at the offer or during the six
+  more. The summary is of all your answers after the practice, and the pages that follow it are one
+  map for each, in order. That the keys turn one page at a time is only tested.
 
-The proofs stop at the code that draws and reads keys: they cover what it's given, and not what
-appears. They take the eleven mistaken walkers' answers as they come, and don't show that the game
-never panics or that the search for a walk ends.
+The proofs stop short of the keyboard and the screen. They limit what a key can do and when a screen
+can be shown. That each key works, and that each screen appears with the right words, verdict and
+routes, is only tested. So are the answers that the eleven mistaken walkers give. Nor is it proved
+that the game never crashes, or that the search for a walk ends.
 
 ## What's only tested
 - The routes that the walkers imagine, what the eleven mistaken ones answer, and when they'd be
@@ -117,7 +118,7 @@ never panics or that the search for a walk ends.
   games, seldom one in someone who guesses, and none in someone who leans on one key, even after
   sixteen walks. That a steady player with a hunch's habit is told so in most games. One exception
   is known: someone who only presses X and stops after 14 walks gets a habit in about 1 game in
-  2,400.
+  2,000. With C it's about 1 in 5,000, and with Z 1 in 10,000.
 - The screen, on samples: the flashes and how long they last, where each key is pictured and which
   way it points, the summary's words, marks and scores for each kind of verdict, and each remark
   beside a map. Maps are read back from their dots, to see that both routes are whole, share one
