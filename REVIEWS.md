@@ -52,3 +52,48 @@ one. The committed program has none of them.
 - Y isn't read at the prompt about stopping.
 - The summary's verdict is from the first five answers alone.
 - A map draws the true route, and puts it down to the named habit.
+
+## 2027-01-08, at 172c9e4
+No bug found. This review looked where the one above didn't.
+
+### What I tried
+- 35 stray inputs at a question, including several terminals' function keys, mouse reports, terminal
+  replies and Ctrl-S. None was taken for an answer that it wasn't, or swallowed the next key. Esc
+  followed by another key within about 50 ms is read as Alt, so neither does anything.
+- How long flashes last in real time: after a wait, while resizing, and with a key held. Each was
+  within 20 ms of 2 s.
+- 200 visitors in one process. It stayed under 4 MB, and used no processor time while it was idle.
+- Input or output that isn't a terminal, odd values of TERM, a terminal that closes during a walk,
+  and four signals at K's prompt, each of which put the terminal back.
+- The summary with two and three habits tied, and with two tied after sixteen walks. All fit.
+- 377,200 maps: every walk that can be picked with every key, each with a random verdict and a
+  random size from 80 by 24 to 202 by 60. H and ▲ were always there, and agreed with the caption.
+- Whether the six walks can run out, by a separate count of the walks for each hunch. They can't.
+- 18 kinds of simulated player, for 1,000 games each, including steady mistakes that none of the
+  twelve walkers makes. The rates below come from those, and each example was run on the built
+  program.
+
+### For the owner to decide
+These follow the rules in README.md and NOTES.md, but could mislead a visitor.
+
+1. **Someone who remembers only the last three legs always "navigates accurately".** Six of the ten
+   walks have just three legs, so forgetting the start of every longer one can't be named. With
+   `--seed 0` and A E Q D W C A A W W, all four long walks are missed, and the summary says "No habit
+   explains your answers better than the true routes do."
+2. **A rule of thumb is nearly always named as a habit.** Pressing C if the last turn was to the
+   right, and Z if it was to the left, gives "feels a third of each turn" in 97% of games if the
+   offer is accepted: `--seed 0` and Z C Z Z C C C Z Z C Z Z Z C C C. The bar of four in six was
+   kept for someone who guesses, who gets there in 2.4%. Likewise, someone who follows every turn
+   exactly but takes all legs to be equally long "underestimates turns" in 10% of games: `--seed 0`
+   and Z W W Z C C X D Q C.
+3. **Two lines of the summary can be at odds with the hunch.** With `--seed 7` and
+   Z X Z C C X C X C X Z X X W W W, "None of our walkers matched you often enough to rule out luck"
+   stands above a row with 13 of 16. With `--seed 50`, Q A D W Z D Q C X X and K, it says that no
+   habit explains the answers better than the true routes do, though the hunch predicts 9 against 5.
+4. **A bent route can suggest a mistake that wasn't made.** Of an accurate player's possible misses
+   by one key, about 6% are drawn with the last turn going the other way. With `--seed 43`,
+   D Q Z W W, K and Y, map 3 draws "right 135°" as a sharp left. And W on the practice walk draws
+   both legs on one straight line, with ▲ partway along it.
+5. **Holding Space to go back from a prompt also moves the game on.** With `--seed 7`, Q A D E Z and
+   K, its first repeat begins walk 6, which then has to be answered before K works again. Only the
+   pointing keys are guarded against repeats.
