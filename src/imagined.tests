@@ -2,6 +2,7 @@ import random
 import ./direction { Direction }
 import ./helpers { for_each_question, rounds_of, telling_question, walk_of }
 import ./picker
+import ./walkers { Question }
 
 fn reconstruct_for(pointed: Direction, verdict: Verdict) -> Imagined {
   reconstruct(Round { question: telling_question(), pointed }, verdict)
@@ -111,4 +112,43 @@ test "where the hunch is unsure, its route is still bent if it's the nearer one"
     expect reconstruct(Round { question, pointed }, :hunch(:feels_half))
       == Imagined { route: nearer.bent_toward(pointed), like: none }
   }
+}
+
+// A route's turns in the order that they're walked, in degrees to the right.
+fn turns_in(route: Route) -> List<F64> {
+  places = route.corners.reversed()
+  List.filled_by(places.size - 2, at => {
+    (before, after) = (places[at + 1].minus(places[at]), places[at + 2].minus(places[at + 1]))
+    across = before.ahead * after.right - before.right * after.ahead
+    along = before.ahead * after.ahead + before.right * after.right
+    across.atan2(along).to_degrees()
+  })
+}
+
+test "a near miss isn't drawn as confusing left and right" {
+  (seed, keys, at, legs, pointed, side) = each(
+    (43, "DQZWW", 2, walk_of([(0, 6), (2, 3), (3, 6)]), Direction.behind_left, 1.0),
+    (6, "DAEQWZX", 6, walk_of([(0, 6), (-1, 1), (-2, 4), (-3, 6)]), Direction.behind, -1.0),
+  )
+  rounds = rounds_of(seed, keys)
+  route = reconstruct(rounds[at], verdict.judge(rounds)).route
+  expect rounds[at].question.walk == legs and route.corners.size == legs.size + 1
+  expect turns_in(route).all(turn => 10.0 <= side * turn <= 170.0) and route.way_home() == pointed
+}
+
+fn practice_route(pointed: Direction) -> Route {
+  question = Question.of(walk_of([(0, 4), (2, 4)])) else panic("it has no clear answer")
+  reconstruct(Round { question, pointed }, :accurate).route
+}
+
+test "X on the practice walk still turns right" {
+  route = practice_route(:behind)
+  expect turns_in(route) is [turn] and 10.0 <= turn <= 170.0 and route.way_home() == :behind
+}
+
+test "D, W and Z on the practice walk are drawn as any other answer is" {
+  legs = walk_of([(0, 4), (2, 4)])
+  expect practice_route(:right) == Walker.accurate.imagine(legs).bent_toward(:right)
+  expect practice_route(:ahead) == Walker.accurate.imagine(legs).bent_toward(:ahead)
+  expect practice_route(:behind_left) == Walker.mirrored.imagine(legs)
 }
