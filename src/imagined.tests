@@ -2,6 +2,7 @@ import random
 import ./direction { Direction }
 import ./helpers { for_each_question, rounds_of, telling_question, walk_of }
 import ./picker
+import ./route { Point }
 import ./walkers { Question }
 
 fn reconstruct_for(pointed: Direction, verdict: Verdict) -> Imagined {
@@ -151,4 +152,55 @@ test "D, W and Z on the practice walk are drawn as any other answer is" {
   expect practice_route(:right) == Walker.accurate.imagine(legs).bent_toward(:right)
   expect practice_route(:ahead) == Walker.accurate.imagine(legs).bent_toward(:ahead)
   expect practice_route(:behind_left) == Walker.mirrored.imagine(legs)
+}
+
+// Says whether the route has this walk's turns, each to the same side and from 10° to 170°.
+fn turns_as(route: Route, walk: Walk) -> Bool {
+  turns = turns_in(route)
+  turns.size == walk.size - 1
+    and every at, turn in turns { 10.0 <= turn * F64(walk[at + 1].turn.sign()) <= 170.0 }
+}
+
+// The routes that NOTES.md lets a map bend, in order of preference.
+fn routes_to_bend(walk: Walk, verdict: Verdict) -> List<Route> {
+  habits: List<Route> = match verdict {
+    :habits(named) => named.map(walker => walker.imagine(walk))
+    :hunch(hunch) => [hunch.imagine(walk)]
+    :accurate | :no_pattern => []
+  }
+
+  habits + [Walker.accurate.imagine(walk)]
+}
+
+// Checks the map of an answer that no walker gave, since any other isn't bent.
+fn check_bend(round: Round, verdict: Verdict) {
+  if Walker.all.any(walker => round.is_predicted_by(walker)) { return }
+  if verdict is :hunch(hunch) and round.fits(hunch) { return }
+  walk = round.question.walk
+  routes = routes_to_bend(walk, verdict)
+  nearest = routes.min_by(route => route.nearest_way().steps_to(round.pointed)) else panic("none")
+  is_true_route =
+    turns_as(nearest, walk) and nearest.home().minus(true_home(walk)).distance() < 1e-6
+  is_near_miss = round.pointed.steps_to(round.question.right_answer) == 1
+  plain = nearest.bent_toward(round.pointed)
+  drawn = reconstruct(round, verdict).route
+  if is_true_route and is_near_miss and not turns_as(plain, walk) {
+    expect turns_as(drawn, walk) and drawn.way_home() == round.pointed
+  } else {
+    expect drawn == plain
+  }
+}
+
+fn true_home(walk: Walk) -> Point { Walker.accurate.imagine(walk).home() }
+
+test "the true route keeps its turns when bent for any near miss, and no other map changes" {
+  set_time_limit(120s)
+  verdict = each(
+    [Verdict.accurate, :no_pattern, :habits([:underturning, :forgetful, :mirrored])]
+      + Walker.all[1..].map(habit => Verdict.habits([habit]))
+      + Hunch.all.map(hunch => Verdict.hunch(hunch))
+  )
+  for_each_question(question => {
+    for pointed in Direction.all { check_bend(Round { question, pointed }, verdict) }
+  })
 }
