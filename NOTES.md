@@ -22,6 +22,7 @@
     then predicted at least four of my next six.
 11. If I stop early, my summary and maps cover every walk that I answered, and no other.
 12. My game is only cut short at a rest if I confirm with Y.
+13. If I miss home by one key and the true route is bent to fit, no turn in it changes side.
 
 ## Other rules
 - Walks 7 to 10 have four legs, and the others have three. A leg is 1 to 6 strides, and a turn is
@@ -69,5 +70,9 @@
 - The imagined route is that of a walker who gave the player's answer, preferring a named habit and
   then accuracy. If none did, the nearest of those two kinds is bent at its last turn to fit.
   Where that isn't enough, its earlier legs change too, sometimes by several strides.
+- If that would take a turn of the true route outside README.md's limits for a miss by one key, any
+  of its turns and one leg change size instead, to stay as like the true route as they can. Home is
+  then 10° from the key, or rarely 14°. A hunch's route counts as the true one where they're the
+  same, as for someone who still faces the way they set off when a walk's turns cancel.
 - A hunch only has a part in the maps if it's borne out. On a walk that it's unsure of, its route
   can still be the one that's bent, and counts as the key that's nearest to its home.

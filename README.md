@@ -37,6 +37,12 @@ against the strengths next to it. A small steady error can cost many right answe
 Someone who guesses among the three keys behind them (Z, X and C) is now and then told that they
 feel a third of each turn, since that walker gives no other answer on the walks that can test it.
 
+## The maps
+Each map shows the route of a walker who gave your answer. If none did, it bends the true route or a
+named habit's to fit. Where the true route is bent for an answer that's one key from home, every turn
+keeps its side and is from 10° to 170°, though any turn or leg may change size. Any other bent route
+may reverse a turn or double back.
+
 ## Stopping early
 Once you've answered five walks, you can press K at any rest between walks, even in the six more.
 It asks first, and Y skips the remaining walks. You then get the summary of the walks that you
@@ -113,7 +119,8 @@ that the game never crashes, or that the search for a walk ends.
 - The routes that the walkers imagine, what the eleven mistaken ones answer, and when they'd be
   unsure. These are compared with a separate model, on every walk that could be asked.
 - That the imagined route has home where you pointed, for every walk that can be picked, every key
-  and every verdict.
+  and every verdict. That the true route keeps its turns when it's bent for a miss by one key, on
+  all those walks and the practice.
 - That a walk to pick is always found, and that the picks find an unsteady player's habit in most
   games, seldom one in someone who guesses, and none in someone who leans on one key, even after
   sixteen walks. That a steady player with a hunch's habit is told so in most games. One exception

@@ -137,6 +137,13 @@ test "a near miss isn't drawn as confusing left and right" {
   expect turns_in(route).all(turn => 10.0 <= side * turn <= 170.0) and route.way_home() == pointed
 }
 
+test "nor is it if the hunch's route is the true one, because the turns cancel" {
+  walk = walk_of([(0, 2), (2, 1), (-2, 6)])
+  question = Question.of(walk) else panic("it has no clear answer")
+  route = reconstruct(Round { question, pointed: :behind_right }, :hunch(:faces_first_leg)).route
+  expect turns_as(route, walk) and route.way_home() == :behind_right
+}
+
 fn practice_route(pointed: Direction) -> Route {
   question = Question.of(walk_of([(0, 4), (2, 4)])) else panic("it has no clear answer")
   reconstruct(Round { question, pointed }, :accurate).route

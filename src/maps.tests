@@ -1,5 +1,5 @@
 import random
-import ./helpers { answer_like, rounds_of, telling_question, walk_of }
+import ./helpers { answer_like, for_each_question, rounds_of, telling_question, walk_of }
 import ./hunches { Hunch }
 import ./picker
 import ./walkers { Question }
@@ -297,4 +297,16 @@ test "with a hunch, all sixteen pairs of pictures have home the way that their c
       played.push(Round { question, pointed: hunch.answer(question) else question.right_answer })
     }
   }
+}
+
+test "every route that's redrawn for a near miss has home the way that its caption says" {
+  set_time_limit(120s)
+  step = each(1, 7)
+  for_each_question(question => {
+    pointed = Direction.all[(question.right_answer.eighths() + step) % 8]
+    round = Round { question, pointed }
+    if Walker.all.any(walker => round.is_predicted_by(walker)) { return }
+    plain = Walker.accurate.imagine(question.walk).bent_toward(pointed)
+    if reconstruct(round, :accurate).route != plain { check_pictures(round, :accurate) }
+  })
 }

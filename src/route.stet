@@ -51,6 +51,34 @@ pub fn Route.of(legs: [FeltLeg]) -> Route {
   Route { corners }
 }
 
+// Returns the legs that `Route.of` would lay out like this. The first has no turn.
+pub fn Route.legs(self) -> List<FeltLeg> {
+  places = @corners.reversed()
+  steps = List.filled_by(places.size - 1, at => places[at + 1].minus(places[at]))
+  List.filled_by(steps.size, at => FeltLeg {
+    degrees: if at == 0 {
+      0.0
+    } else {
+      signed_degrees(steps[at].degrees() - steps[at - 1].degrees())
+    },
+    strides: steps[at].distance(),
+  })
+}
+
+// How unlike two routes are, as the sum of the squared distances between their matching corners.
+pub fn Route.gap_to(self, other: Route) -> F64 {
+  require @corners.size == other.corners.size
+
+  var gap = 0.0
+  for at, corner in @corners { gap += corner.minus(other.corners[at]).distance().powi(2) }
+  gap
+}
+
+// Allows for rounding.
+pub fn Route.is_same_as(self, other: Route) -> Bool {
+  @corners.size == other.corners.size and @gap_to(other) < 1e-9
+}
+
 pub fn Route.home(self) -> Point { @corners[@corners.size - 1] }
 
 // Returns this route turned clockwise about the walker, by so many eighths of a full turn.
@@ -102,9 +130,9 @@ fn point_toward(way: Direction, center: Point, radius: F64) -> Point {
   Point.at(max(distance, min_distance + 0.5), way.degrees())
 }
 
-pub fn degrees_apart(a: F64, b: F64) -> F64 {
-  difference = a - b
-  (difference - 360.0 * (difference / 360.0).round()).abs()
-}
+// Returns the same angle, from -180° to 180°.
+pub fn signed_degrees(degrees: F64) -> F64 { degrees - 360.0 * (degrees / 360.0).round() }
+
+pub fn degrees_apart(a: F64, b: F64) -> F64 { signed_degrees(a - b).abs() }
 
 expect degrees_apart(315.0, -40.0) == 5.0 and degrees_apart(180.0, -180.0) == 0.0
