@@ -182,3 +182,18 @@ test "the last line says how many walks were answered" {
       == "{word} walks give a hint, not a diagnosis."
   }
 }
+
+test "no pattern doesn't deny that the hunch's row has many matches" {
+  lines = lines_for(rounds_of(7, "ZXZCCXCXCX", "hhh---"))
+  expect lines[8].ends_with(" 13")
+  expect lines[2] == "Our hunch failed its test, and no other walker below fits you well enough."
+}
+
+test "with the offer skipped, the summary doesn't speak for the walkers that it leaves out" {
+  (seed, keys, line) = each(
+    (7, "ZXZCCXCXCX", "No walker below matched you often enough to rule out luck."),
+    (50, "QADWZDQCXX", "No habit below explains your answers better than the true routes do."),
+  )
+  lines = lines_for(rounds_of(seed, keys))
+  expect lines[2] == line and not lines.any(each => each.contains("hunch"))
+}

@@ -707,6 +707,22 @@ test "the six answers decide between the hunch, a walker and no pattern" {
   expect remarks == if initials == "hhhhuu" { 13 } else { 0 }
 }
 
+test "the line below the verdict fits the rows, whether the offer is accepted or skipped" {
+  accurate = "No habit below explains your answers better than the true routes do."
+  (seed, keys, scores, line) = each(
+    (7, "ZXZCCXCXCX", "[0, 2, 1, 1]", "No walker below matched you often enough to rule out luck."),
+    (7, "ZXZCCXCXCXZXXWWW", "[0, 2, 1, 1, 13]", "Our hunch failed its test, and no other walker"),
+    (50, "QADWZDQCXX", "[5, 1, 1, 2]", accurate),
+    (50, "QADWZDQCXXADZAZD", "[11, 3, 3, 2, 9]", accurate),
+  )
+  var visit = ready_visit(seed: seed)
+  _ = visit.answer(keys)
+  screen = visit.press("K")
+  expect "{scores_on(screen)}" == scores and screen.contains(line)
+  expect screen.contains("someone who navigates accurately.") == (seed == 50)
+  expect screen.contains("hunch") == (keys.size == 16)
+}
+
 test "the earlier of two hunches that tie is the one that's tested" {
   var visit = ready_visit(seed: 2)
   _ = visit.answer("DZCZCAXDZC")
