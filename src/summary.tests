@@ -1,5 +1,7 @@
+import random
 import ./direction { Direction }
 import ./helpers { rounds_of, telling_question, walk_of }
+import ./picker
 import ./walkers { Question }
 
 // Each letter is the initial of the walker whose answer the player gave, and a dash is nobody's.
@@ -196,4 +198,55 @@ test "with the offer skipped, the summary doesn't speak for the walkers that it 
   )
   lines = lines_for(rounds_of(seed, keys))
   expect lines[2] == line and not lines.any(each => each.contains("hunch"))
+}
+
+// A game of sixteen walks, or ten if it has no hunch. The player answers as this hunch does, or
+// accurately, or at random, and the seed decides how often.
+fn mixed_game(seed: Int, habit: Hunch) -> List<Round> {
+  var rng = random.new(seed), played = List<Round>()
+  (steady, accurate) = (rng.float(), rng.float())
+  while played.size < 16 {
+    question = if played.size < 10 {
+      picker.next_question(played, edit rng)
+    } else {
+      picker.next_test(verdict.hunch_from(played) else break, played, edit rng)
+    }
+
+    slip = if rng.float() < accurate { question.right_answer } else { Direction.all[rng.below(8)] }
+    pointed = if rng.float() < steady { habit.answer(question) else slip } else { slip }
+    played.push(Round { question, pointed })
+  }
+
+  played
+}
+
+// The scores of the walkers whom this line speaks for. That's all twelve, unless it says otherwise.
+fn scores_covered_by(line: Str, rows: [Int], rounds: [Round]) -> List<Int> {
+  if line.contains("hunch") { return rows[..4] }
+  if line.contains("below") { return rows }
+  rows + Hunch.all.map(hunch => hunch_matches(rounds, hunch))
+}
+
+test "a line that says that nobody fits is true of every walker whom it speaks for" {
+  set_time_limit(120s)
+  habit = each(Hunch.all)
+  for seed in 0..40 {
+    game = mixed_game(seed, habit)
+    for done in 5..=game.size {
+      rounds = game[..done]
+      if judge(rounds) is :habits(_) | :hunch(_) { continue }
+      lines = lines_for(rounds)
+      rows = lines[4..].filter_map(line => line.words().last()?.to_int())
+      covered = scores_covered_by(lines[2], rows, rounds)
+      if lines[1].contains("accurately") {
+        expect covered.all(score => score <= rows[0])
+      } else {
+        expect covered.all(score => score < 5 or 2 * score <= done)
+      }
+
+      if lines[2].contains("hunch") {
+        expect rows.size == 5 and lines[9].ends_with("so it isn't borne out.")
+      }
+    }
+  }
 }
