@@ -64,6 +64,8 @@
   they're judged on all the answers given, with half of those in place of 5 if that's more.
 - The summary always shows all four walkers' scores, whichever is named, and then the hunch's if it
   was tested on all six. Each row has a mark for each answer, with any after the tenth set apart.
+- Where the summary says that no habit or walker fits, it speaks only of the rows that it shows. If
+  there's no pattern and the hunch has a row, it says that the hunch failed its test.
 - Maps are turned so that the walker ends up facing the top, and each pair has one scale. Someone
   who still faces the way they set off imagines the true route with its first leg pointing up, and
   someone who points away from home imagines it turned half round.

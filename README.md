@@ -130,6 +130,7 @@ that the game never crashes, or that the search for a walk ends.
   way it points, the summary's words, marks and scores for each kind of verdict, and each remark
   beside a map. Maps are read back from their dots, to see that both routes are whole, share one
   scale and have home where their captions say, with a dotted line to it.
+- That when the summary says that nobody fits, it's true of the rows shown, in 320 simulated games.
 - That a key held into the question isn't its answer, at the usual repeat rates, and that the next
   key to go down is.
 - The offer: its words and keys, that it and the rests don't give the hunch away, and that the

@@ -15,7 +15,7 @@ table description(walker: Walker) -> Str {
 }
 
 table explanation(walker: Walker) -> Str {
-  :accurate     => "No habit explains your answers better than the true routes do."
+  :accurate     => "No habit below explains your answers better than the true routes do."
   :underturning => "Each turn feels smaller than it is, so the walk seems straighter."
   :forgetful    => "The last two legs stay in mind, and the start of the walk fades."
   :mirrored     => "The walk keeps its shape, but is flipped as if in a mirror."
@@ -94,6 +94,7 @@ fn headline(result: Verdict) -> Text {
   }
 }
 
+// These speak only of the rows that are shown, since a walker who has none may fit better.
 fn details(result: Verdict, rounds: [Round]) -> List<Str> {
   match result {
     :habits(named) => named.map(explanation)
@@ -102,7 +103,10 @@ fn details(result: Verdict, rounds: [Round]) -> List<Str> {
       "Only our hunch explains your answers better, and it failed its test.",
     ]
     :accurate => [explanation(:accurate)]
-    :no_pattern => ["None of our walkers matched you often enough to rule out luck."]
+    :no_pattern if Trial.of(rounds) is not none => [
+      "Our hunch failed its test, and no other walker below fits you well enough.",
+    ]
+    :no_pattern => ["No walker below matched you often enough to rule out luck."]
   }
 }
 

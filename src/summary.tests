@@ -49,7 +49,7 @@ test "a perfect game still shows all four rows" {
   expect lines_for(rounds_like("aaaaaaaaaa")) == [
     "You pointed home on 10 of 10 walks.",
     "You point like someone who navigates accurately.",
-    "No habit explains your answers better than the true routes do.",
+    "No habit below explains your answers better than the true routes do.",
     "Your answers matched an imaginary walker who…",
     "navigates accurately     ● ● ● ● ● ● ● ● ● ●  10",
     "underestimates turns     · · · · · · · · · ·   0",
@@ -63,7 +63,7 @@ test "with no pattern, nobody is named, and the scores are still shown" {
   expect lines_for(rounds_like("uuu-ff-a--")) == [
     "You pointed home on 1 of 10 walks.",
     "You have a sense of direction all your own.",
-    "None of our walkers matched you often enough to rule out luck.",
+    "No walker below matched you often enough to rule out luck.",
     "Your answers matched an imaginary walker who…",
     "navigates accurately     · · · · · · · ● · ·   1",
     "underestimates turns     ● ● ● · · · · · · ·   3",
@@ -135,7 +135,7 @@ test "an accurate player isn't told that no habit fits better, above a row that 
     "Only our hunch explains your answers better, and it failed its test.",
   ]
 
-  expect lines_for(rounds_of(2, "DAQWXZEEQX", "hh-aaa"))[2].starts_with("No habit explains")
+  expect lines_for(rounds_of(2, "DAQWXZEEQX", "hh-aaa"))[2].starts_with("No habit below explains")
 }
 
 test "a tie of three fits the screen beside a hunch too" {
@@ -167,7 +167,7 @@ test "an unfinished test has its marks set apart, but no row or word for the hun
   expect lines_for(rounds_of(7, "ZXZCCXCXCX", "hhhhm")) == [
     "You pointed home on 0 of 15 walks.",
     "You have a sense of direction all your own.",
-    "None of our walkers matched you often enough to rule out luck.",
+    "No walker below matched you often enough to rule out luck.",
     "Your answers matched an imaginary walker who…",
     "navigates accurately     · · · · · · · · · · │ · · · · ·   0",
     "underestimates turns     · · ● ● · · · · · · │ · · · · ·   2",
