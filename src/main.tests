@@ -159,6 +159,19 @@ test "the key that brought up the prompt decides the exit code" {
   expect Stdin.scheduled.is_empty()
 }
 
+// The terminal library waits after each Esc, to see whether it begins another key.
+test "Esc that's held to go back doesn't bring the prompt up again" {
+  run_as_written()
+  Stdin.after(1s, " ")
+  Stdin.after(2s, "\x11")
+  Stdin.after(3s, "\x1b")
+  for at in 0..each(100, 101) { Stdin.after(3500ms + 30ms * at, "\x1b") }
+  Stdin.after(20s, "\x11y")
+  Signals.after(1m, :term)
+  expect main() == 0 and not Stdout.out.contains("start over?")
+  expect Stdout.out.contains("Let go of the key for a moment.")
+}
+
 test "a signal or a hang-up ends the program even at a prompt" {
   signal: unix.SignalKind = each(:term, :int, :hup)
   Signals.after(1m, signal)

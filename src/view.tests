@@ -1017,3 +1017,64 @@ test "a stop gives the next visitor the walks that starting over would have" {
   expect stopped.answer("CWWWWWWWWWW") == restarted.answer("CWWWWWWWWWW")
   expect stopped.game.rounds == restarted.game.rounds
 }
+
+const let_go = "Let go of the key for a moment."
+
+fn bottom_line(screen: Str) -> Text { words_on(screen).last() else panic("the screen is blank") }
+
+fn above_bottom_line(screen: Str) -> List<Text> {
+  lines = words_on(screen)
+  lines[..lines.size - 1]
+}
+
+// Holds a key for three seconds at a prompt. It has to bring back this screen, and then only change
+// the bottom line.
+fn Visit.expect_hold_to_go_back(edit self, key: Str, screen: Str) {
+  expect @press(key) == screen and @wait(500ms) == screen
+  for _ in 0..84 {
+    held = @press(key)
+    expect above_bottom_line(held) == above_bottom_line(screen) and bottom_line(held) == let_go
+    expect @wait(30ms) == held
+  }
+}
+
+test "a key that's held to go back from K's prompt leaves the rest up, until it's pressed again" {
+  (key, next) = each((" ", "Walk 6 of 10"), ("\r", "Walk 6 of 10"), (escape, "start over?"))
+  var visit = stoppable_visit()
+  rest = visit.screen()
+  _ = visit.press("K")
+  visit.expect_hold_to_go_back(key, rest)
+  expect visit.wait(1s) == rest and visit.press(key).contains(next)
+}
+
+test "Enter counts at once after Space has gone back" {
+  var visit = stoppable_visit()
+  _ = visit.press("K ")
+  _ = visit.wait(200ms)
+  expect visit.press("\r").contains("Walk 6 of 10")
+}
+
+test "Space that's held to go back doesn't accept the offer, and K still skips it" {
+  var visit = offered_visit()
+  offer = visit.screen()
+  _ = visit.press(escape)
+  visit.expect_hold_to_go_back(" ", offer)
+  expect visit.press("K").contains("You pointed home on 0 of 10 walks.")
+}
+
+test "Enter that's held to go back doesn't turn the page" {
+  var visit = visit_at(:third_map)
+  map = visit.screen()
+  _ = visit.press(escape)
+  visit.expect_hold_to_go_back("\r", map)
+}
+
+test "going back with Space doesn't forget a pointing key that may still be down" {
+  var visit = visit_at(:question)
+  for key in [escape, "X", " ", "X"] {
+    _ = visit.press(key)
+    _ = visit.wait(200ms)
+  }
+
+  expect visit.screen().contains("Which way is home?") and visit.game.rounds.is_empty()
+}
