@@ -1078,3 +1078,25 @@ test "going back with Space doesn't forget a pointing key that may still be down
 
   expect visit.screen().contains("Which way is home?") and visit.game.rounds.is_empty()
 }
+
+test "on any screen, holding a key to go back does just what tapping it does" {
+  set_time_limit(120s)
+  place = each(Place.all)
+  var held = visit_at(place), tapped = visit_at(place)
+  var openers: List<Str> = [escape, ctrl_q, ctrl_c]
+  if held.game.can_stop() { openers.push("k") }
+  (first_repeat, later_repeats) = each((200ms, 25ms), (700ms, 200ms))
+  for opener in openers {
+    for key in ["n", "N", " ", "\r", escape] {
+      expect held.press(opener) == tapped.press(opener) and held.press(key) == tapped.press(key)
+      var gap = first_repeat
+      for _ in 0..40 {
+        _ = held.wait(gap)
+        expect above_bottom_line(held.press(key)) == above_bottom_line(tapped.wait(gap))
+        gap = later_repeats
+      }
+
+      expect held.wait(1s) == tapped.wait(1s)
+    }
+  }
+}
