@@ -23,6 +23,7 @@
 11. If I stop early, my summary and maps cover every walk that I answered, and no other.
 12. My game is only cut short at a rest if I confirm with Y.
 13. If I miss home by one key and the true route is bent to fit, no turn in it changes side.
+14. The key that takes me back from a prompt does nothing more, however long I hold it.
 
 ## Other rules
 - Walks 7 to 10 have four legs, and the others have three. A leg is 1 to 6 strides, and a turn is
@@ -52,7 +53,10 @@
 - A prompt hides the screen that it interrupts, and says that the game will be lost, or for K that
   the remaining walks will be skipped. Y and N work in either case. A key that doesn't answer it
   leaves it as it is, even Ctrl-Q or Ctrl-C.
-- The key that goes back from a prompt does nothing more. A flash is then shown for its full time.
+- After going back from a prompt, a flash is shown for its full time.
+- Space, Enter and Esc each have their own 750 ms wait after going back, which holds on every
+  screen, even another prompt. Once a press has been ignored, the bottom line says to let go, until
+  that key would count. A keyboard that waits longer than that before it repeats can still move on.
 - On the welcome screen, Ctrl-Q and Ctrl-C quit at once, and Esc does nothing.
 - The exit code is 0 after Ctrl-Q, and 130 after Ctrl-C. A signal or a hang-up ends the program
   without asking, even at a prompt.

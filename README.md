@@ -71,6 +71,7 @@ Num Lock on):
 Space or Enter moves on, and ← and → page through the maps. Esc starts over for the next visitor,
 and Ctrl-Q or Ctrl-C quits. Once a game has begun, each of those asks first: Y confirms, and N,
 Space, Enter or Esc goes back. So it is with K, which stops early at a rest. Ctrl-Z does nothing.
+After Space, Enter or Esc has gone back, that key does nothing until it has been quiet for 750 ms.
 
 ## What's proved
 - **The right answer** is where home lies on the exact route. In every walk that's asked, home is at
@@ -102,6 +103,9 @@ Space, Enter or Esc goes back. So it is with K, which stops early at a rest. Ctr
 - **Once you've begun,** the game only starts over or quits at a Y for that very prompt. Until you
   answer a prompt, your walk and answers stand still behind it, and no flash is shown. That the
   terminal library doesn't act on Ctrl-C or Ctrl-Z by itself is only tested.
+- **Once Space, Enter or Esc has gone back from a prompt,** the game doesn't count that key until it
+  has been quiet for 750 ms. Only a press that counts can move on, ask to start over or go back.
+  That the game is told of each repeat, and when it came, is only tested.
 - **A game is only cut short** at a rest, from the fifth answer on, by a Y at the prompt that asks
   about stopping. Stopping leads to the summary and keeps every answer, and no walk follows until
   the game starts over.
@@ -133,6 +137,8 @@ that the game never crashes, or that the search for a walk ends.
 - That when the summary says that nobody fits, it's true of the rows shown, in 320 simulated games.
 - That a key held into the question isn't its answer, at the usual repeat rates, and that the next
   key to go down is.
+- That holding a key to go back does just what tapping it does, on every kind of screen, and when
+  the bottom line says to let go.
 - The offer: its words and keys, that it and the rests don't give the hunch away, and that the
   summary of sixteen walks fits 80 by 24.
 - Stopping early: which rests name K and that it brings up the prompt there, the short summary's

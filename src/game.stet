@@ -20,6 +20,12 @@ const min_rounds_to_stop = 5
 
 data Press { way: Direction, time: Duration }
 
+// The keys that go back from a prompt, and have another use on the screens behind it.
+pub type BackKey = space | enter | escape
+
+// The press that went back from a prompt, or its latest repeat.
+data BackPress { time: Duration, is_repeat: Bool }
+
 pub type Stage =
   | welcome
   | watching(Question, cue: Size)
@@ -40,6 +46,7 @@ pub type Game {
   pub readonly is_practice: Bool = true,
   pub readonly prompt: Prompt? = none,  // the stage waits behind this
   early_press: Press? = none,  // the last key to go down in a walk or prompt, at its latest repeat
+  back_presses: [BackPress?; 3] = [none; 3],  // one for each BackKey
   rng: Rng,
 }
   // There's no verdict, or map of a walk that counts, until five have been answered.
@@ -79,13 +86,19 @@ pub type Game {
   claim every method except [point, start_over] { @rounds == old @rounds }
   // Nothing makes the game forget that a key may still be down.
   claim every method except [point] { @early_press == old @early_press }
+  claim every method except [press, go_back] { @back_presses == old @back_presses }
   // A visitor who hasn't begun has nothing to lose.
   claim if @stage == :welcome { @prompt is none }
   claim every method except [ask, go_back, start_over, stop] { @prompt == old @prompt }
   // Nothing moves behind a prompt, and the walks to come aren't changed by it.
   claim every method except [start_over, stop] {
     if old @prompt is not none {
-      identical(self, Game { ..old self, prompt: @prompt, early_press: @early_press })
+      identical(self, Game {
+        ..old self,
+        prompt: @prompt,
+        early_press: @early_press,
+        back_presses: @back_presses,
+      })
     }
   }
 
@@ -290,10 +303,46 @@ pub fn Game.ask(edit self, prompt: Prompt) {
   @prompt = prompt
 }
 
-pub fn Game.go_back(edit self) {
-  claim identical(self, Game { ..old self, prompt: none })
+// `key` is none for N, which has no other use, and so does no harm if it's held.
+pub fn Game.go_back(edit self, key: BackKey?, now: Duration) {
+  claim identical(self, Game { ..old self, prompt: none, back_presses: @back_presses })
+  claim every each in BackKey.all {
+    @last_seen(each) == if each == key { now } else { (old self).last_seen(each) }
+  }
 
   @prompt = none
+  if key is some(used) {
+    @back_presses[Int(used)] = BackPress { time: now, is_repeat: false }
+  }
+}
+
+// Returns whether this press counts.
+pub fn Game.press(edit self, key: BackKey, now: Duration) -> Bool {
+  // A key that went back doesn't count until it has been quiet, however long it keeps repeating.
+  claim result == not ((old self).last_seen(key) is some(time) and now - time <= 750ms)
+  claim every each in BackKey.all {
+    @last_seen(each) == if each == key and not result { now } else { (old self).last_seen(each) }
+  }
+
+  claim identical(self, Game { ..old self, back_presses: @back_presses })
+
+  if @held_back_key(key, now) is none { return true }
+  @back_presses[Int(key)] = BackPress { time: now, is_repeat: true }
+  false
+}
+
+// When this key last went back from a prompt, or repeated after doing so.
+spec fn Game.last_seen(self, key: BackKey) -> Duration? { @back_presses[Int(key)]?.time }
+
+// Returns this key's latest press, if it went back from a prompt and may not have come up yet.
+fn Game.held_back_key(self, key: BackKey, now: Duration) -> BackPress? {
+  press = try @back_presses[Int(key)]
+  if now - press.time <= max_repeat_gap { press } else { none }
+}
+
+// Says whether a press has been ignored, of a key that still wouldn't count.
+pub fn Game.is_ignoring_back_key(self, now: Duration) -> Bool {
+  BackKey.all.any(key => @held_back_key(key, now) is some(press) and press.is_repeat)
 }
 
 // Forgets this visitor. The next one gets different walks.

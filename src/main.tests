@@ -2,6 +2,7 @@
 import sockets { FakeSignals }
 import system { FakeEnv, FakeLog, FakeStdin, FakeStdout }
 import unix { FakeTerminal }
+import extra/tui
 
 with Env = FakeEnv.new(),
   Log = FakeLog.new(),
@@ -159,6 +160,17 @@ test "the key that brought up the prompt decides the exit code" {
   expect Stdin.scheduled.is_empty()
 }
 
+// Only the cells that change are sent, so this plays the output on a terminal, a frame at a time.
+fn was_shown(text: Str) -> Bool {
+  var screen = tui.Pane.new(80, 24, 0)
+  for frame in Stdout.out.utf8_lossy().split_text("\x1b[?2026l") {
+    _ = screen.push(frame)
+    if screen.frame(0).text().contains(text) { return true }
+  }
+
+  false
+}
+
 // The terminal library waits after each Esc, to see whether it begins another key.
 test "Esc that's held to go back doesn't bring the prompt up again" {
   run_as_written()
@@ -168,8 +180,8 @@ test "Esc that's held to go back doesn't bring the prompt up again" {
   for at in 0..each(100, 101) { Stdin.after(3500ms + 30ms * at, "\x1b") }
   Stdin.after(20s, "\x11y")
   Signals.after(1m, :term)
-  expect main() == 0 and not Stdout.out.contains("start over?")
-  expect Stdout.out.contains("Let go of the key for a moment.")
+  expect main() == 0 and not was_shown("start over?")
+  expect was_shown("Let go of the key for a moment.")
 }
 
 test "a signal or a hang-up ends the program even at a prompt" {

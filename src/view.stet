@@ -1,8 +1,8 @@
 // What the screen shows at each stage of the game, and what each key does.
 import extra/term_ui as ui
-import extra/tui { Style }
+import extra/tui { Key, Style }
 import ./flash
-import ./game { Game, Prompt }
+import ./game { BackKey, Game, Prompt }
 import ./keypad
 import ./maps
 import ./summary
@@ -40,6 +40,13 @@ pub fn show(edit game: Game, pace: Duration) {
     game.stage == :summary and game.prompt is none and game.rounds == old game.rounds
   }
 
+  // Space, Enter and Esc only move on, ask or go back at a press that the game has said counts.
+  claim before Game.go_on(_) { counted(:space) or counted(:enter) }
+  claim before Game.ask(_, prompt) { prompt != :start_over or counted(:escape) }
+  claim before Game.go_back(_, key, now) {
+    last ui.elapsed returned now and if key is some(used) { counted(used) } else { was_n_pressed() }
+  }
+
   // A prompt hides the stage, and the game stands still behind it unless Y is pressed.
   claim before show_stage(shown) { shown.prompt is none }
   claim old game.prompt is none or is_unmoved(game, old game) or was_y_pressed()
@@ -61,7 +68,7 @@ pub fn show(edit game: Game, pace: Duration) {
     })
 
     ui.separator()
-    ui.label(if game.prompt is none { key_hints(game) } else { "Y: yes    N: no" }, align: :center)
+    ui.label(footer(game), align: :center)
   })
 
   // A prompt drops the timer, so the flash that it hid gets its whole time again.
@@ -70,20 +77,41 @@ pub fn show(edit game: Game, pace: Duration) {
   }
 
   if keypad.pressed() is some(way) { game.point(way, ui.elapsed()) }
-  if game.prompt is none { handle_stage_keys(edit game) } else { handle_prompt_keys(edit game) }
+  key = fresh_back_key(edit game)
+  if game.prompt is none {
+    handle_stage_keys(edit game, key)
+  } else {
+    handle_prompt_keys(edit game, key)
+  }
+
   _ = ui.is_pressed(:char('z'), mods: :ctrl)  // Otherwise the library would suspend the program.
 }
 
-fn handle_stage_keys(edit game: Game) {
+table key_for(key: BackKey) -> Key {
+  :space  => :char(' ')
+  :enter  => :enter
+  :escape => :escape
+}
+
+// Returns which of these keys has just been pressed, unless it's still held from going back.
+fn fresh_back_key(edit game: Game) -> BackKey? {
+  for key in BackKey.all {
+    if ui.is_pressed(key_for(key)) and game.press(key, ui.elapsed()) { return key }
+  }
+
+  none
+}
+
+fn handle_stage_keys(edit game: Game, key: BackKey?) {
   proved require game.prompt is none
 
-  if ui.is_pressed(:char(' ')) or ui.is_pressed(:enter) { game.go_on() }
+  if key is some(:space | :enter) { game.go_on() }
   if ui.is_pressed(:right) { game.turn_page(1) }
   if ui.is_pressed(:left) { game.turn_page(-1) }
   if game.stage == :welcome {
     // Here Ctrl-C is left to the library, which ends the program.
     if ui.is_pressed(:char('q'), mods: :ctrl) { ui.quit() }
-  } else if ui.is_pressed(:escape) {
+  } else if key == :escape {
     game.ask(:start_over)
   } else if ui.is_pressed(:char('q'), mods: :ctrl) {
     game.ask(:quit)
@@ -94,7 +122,7 @@ fn handle_stage_keys(edit game: Game) {
   }
 }
 
-fn handle_prompt_keys(edit game: Game) {
+fn handle_prompt_keys(edit game: Game, key: BackKey?) {
   if ui.is_pressed(:char('y')) or ui.is_pressed(:char('Y')) {
     match game.prompt {
       some(:start_over) => game.start_over()
@@ -102,12 +130,8 @@ fn handle_prompt_keys(edit game: Game) {
       // Quitting leaves the prompt in place, for main to choose the exit code by.
       else => ui.quit()
     }
-  } else if ui.is_pressed(:char('n'))
-      or ui.is_pressed(:char('N'))
-      or ui.is_pressed(:char(' '))
-      or ui.is_pressed(:enter)
-      or ui.is_pressed(:escape) {
-    game.go_back()
+  } else if ui.is_pressed(:char('n')) or ui.is_pressed(:char('N')) or key is not none {
+    game.go_back(key, ui.elapsed())
   }
 
   _ = ui.is_pressed(:char('c'), mods: :ctrl)  // Otherwise the library would end the program.
@@ -127,6 +151,14 @@ spec fn is_unmoved(game: Game, before: Game) -> Bool {
 
 spec fn was_y_pressed() -> Bool {
   any ui.is_pressed(key, mods, _) returned true { key is :char('y' | 'Y') and mods == :plain }
+}
+
+spec fn was_n_pressed() -> Bool {
+  any ui.is_pressed(key, mods, _) returned true { key is :char('n' | 'N') and mods == :plain }
+}
+
+spec fn counted(key: BackKey) -> Bool {
+  any Game.press(_, pressed, _) returned true { pressed == key }
 }
 
 fn show_stage(game: Game) {
@@ -230,6 +262,15 @@ fn progress(game: Game) -> Text {
     :reviewing(round) => "Map {round + 1} of {game.rounds.size}"
     :welcome | :summary => ""
   }
+}
+
+fn footer(game: Game) -> Str {
+  if game.is_ignoring_back_key(ui.elapsed()) {
+    _ = ui.every("held back key", 50ms)  // The usual words have to come back by themselves.
+    return "Let go of the key for a moment."
+  }
+
+  if game.prompt is none { key_hints(game) } else { "Y: yes    N: no" }
 }
 
 fn key_hints(game: Game) -> Str {

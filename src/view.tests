@@ -493,6 +493,7 @@ test "N, Space, Enter and Esc go back, and do nothing more" {
       expect visit.press(opener) != screen
       expect visit.press(key) == screen and not visit.session.has_quit()
       expect visit.game.stage == before.stage and visit.game.rounds == before.rounds
+      expect visit.wait(1s) == screen
     }
   }
 }
@@ -533,6 +534,7 @@ test "a game with slips in it ends as it would have without them" {
   _ = visit.answer("ZWWWWW")
   for key in [ctrl_z, escape] { _ = visit.press(key) }
   expect visit.press(" ").contains("9 of 10 done") and visit.game.stage == :resting
+  _ = visit.wait(1s)
   screen = visit.answer("W")
   expect scores_on(screen) == [5, 0, 0, 1] and screen.contains("someone who navigates accurately.")
 }
@@ -647,7 +649,7 @@ test "K skips to the summary of ten walks and their maps, with no word of the hu
   expect visit.press("W") == offer and visit.press(right_arrow) == offer
   prompt = visit.press(escape)
   expect prompt.contains("start over?") and visit.press("K") == prompt
-  expect visit.press(" ") == offer
+  expect visit.press(" ") == offer and visit.wait(1s) == offer
   screen = visit.press(each("k", "K"))
   expect scores_on(screen) == [0, 2, 1, 1] and screen.contains("all your own")
   expect not screen.contains("hunch")
@@ -914,7 +916,7 @@ test "going back from K's prompt leaves the game as it was" {
   rest = visit.screen()
   prompt = visit.press("K")
   for key in ["K", "W", right_arrow] { expect visit.press(key) == prompt }
-  expect visit.press(each("n", "N", " ", "\r", escape)) == rest
+  expect visit.press(each("n", "N", " ", "\r", escape)) == rest and visit.wait(1s) == rest
   screen = visit.answer("CQEZD")
   expect scores_on(screen) == [0, 0, 0, 10] and screen == undisturbed.answer("CQEZD")
 }
@@ -1099,4 +1101,39 @@ test "on any screen, holding a key to go back does just what tapping it does" {
       expect held.wait(1s) == tapped.wait(1s)
     }
   }
+}
+
+test "the bottom line says to let go until the key would count, and only once it's been ignored" {
+  var visit = stoppable_visit()
+  rest = visit.screen()
+  expect visit.press("K ") == rest and visit.wait(750ms) == rest
+  expect bottom_line(visit.press(" ")) == let_go
+
+  // The words have to change back by themselves, with no key to cause a redraw.
+  expect bottom_line(visit.wait(750ms)) == let_go
+  expect visit.session.next_timeout() is some(delay) and delay <= 50ms
+  expect visit.wait(1ms) == rest and visit.session.next_timeout() is none
+  expect visit.press(" ").contains("Walk 6 of 10")
+}
+
+test "each key that has gone back is ignored for its own time, even at another prompt" {
+  var visit = stoppable_visit()
+  rest = visit.screen()
+  _ = visit.press("K ")
+  _ = visit.wait(400ms)
+  prompt = visit.press("K")
+  ignored = visit.press(" ")
+  expect above_bottom_line(ignored) == above_bottom_line(prompt) and bottom_line(ignored) == let_go
+  _ = visit.wait(400ms)
+  expect above_bottom_line(visit.press("\r ")) == above_bottom_line(rest)
+  _ = visit.wait(400ms)
+  expect above_bottom_line(visit.press("\r")) == above_bottom_line(rest)
+  _ = visit.wait(400ms)
+  expect visit.press(" ").contains("Walk 6 of 10")
+}
+
+test "a key that hasn't gone back from a prompt can be pressed as fast as you like" {
+  var visit = visit_at(:summary)
+  _ = visit.press(escape)
+  expect visit.press("n  \r\r").contains("Map 4 of 10")
 }
