@@ -1137,3 +1137,29 @@ test "a key that hasn't gone back from a prompt can be pressed as fast as you li
   _ = visit.press(escape)
   expect visit.press("n  \r\r").contains("Map 4 of 10")
 }
+
+test "one key that matches a walker on seven of fourteen walks earns no habit" {
+  (seed, key, scores) =
+    each((301, "X", [0, 1, 7, 0]), (5587, "C", [2, 7, 5, 2]), (12146, "Z", [3, 4, 7, 2]))
+  var visit = ready_visit(seed: seed)
+  _ = visit.answer(key.repeat(14))
+  screen = visit.press("KY")
+  expect scores_on(screen) == scores and screen.contains("all your own")
+}
+
+test "after stopping at eleven to fifteen answers, a verdict takes more than half" {
+  (seed, keys, walker, score, words) = each(
+    (1, "CCZXADAACZA", 1, 6, "someone who underestimates turns."),
+    (1, "CCZXADAACZAD", 1, 7, "someone who underestimates turns."),
+    (1, "CCZXADAACZADDW", 1, 8, "someone who underestimates turns."),
+    (1, "CCZXADAACZW", 1, 5, "all your own"),
+    (1, "CCZXADAACZAW", 1, 6, "all your own"),
+    (1, "CCZXADAACZADWW", 1, 7, "all your own"),
+    (50, "QADWZDQCXXAW", 0, 6, "all your own"),
+  )
+  var visit = ready_visit(seed: seed)
+  _ = visit.answer(keys)
+  screen = visit.press("KY")
+  expect scores_on(screen)[walker] == score and screen.contains(words)
+  expect seed != 50 or scores_on(screen) == [6, 1, 1, 2]
+}
