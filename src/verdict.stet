@@ -110,6 +110,15 @@ pub fn judge(rounds: [Round]) -> Verdict {
 
   claim if result is :hunch(hunch) { 2 * hunch_matches(rounds, hunch) >= rounds.size }
 
+  // One who stops after 11 to 15 answers is only likened to a walker who predicts more than half.
+  claim if 11 <= rounds.size <= 15 {
+    result is not :hunch(_) and every walker in Walker.all {
+      if likens_to(result, walker) {
+        2 * rounds.count(round => round.pointed == round.question.answer_of(walker)) > rounds.size
+      }
+    }
+  }
+
   // Nobody who gets every answer right is told that they have a habit.
   claim if every round in rounds { round.pointed == round.question.right_answer } {
     result is not :habits(_) | :hunch(_)
