@@ -1,9 +1,7 @@
 # Notes
 
 ## Open questions
-- Should five matches be enough after stopping at 11 to 15 walks? The ticket for stopping early says
-  that it takes five, but that's under half of those answers, which rule 7 forbids. For now rule 7
-  wins: it takes 6 of 11 or 12, 7 of 13 or 14, and 8 of 15.
+None.
 
 ## Rules that must always hold
 1. The answer that's marked right is where home really is, from the way I'm facing at the end.
@@ -24,6 +22,7 @@
 12. My game is only cut short at a rest if I confirm with Y.
 13. If I miss home by one key and the true route is bent to fit, no turn in it changes side.
 14. The key that takes me back from a prompt does nothing more, however long I hold it.
+15. If I stop after 11 to 15 answers, I'm only likened to a walker who predicts more than half.
 
 ## Other rules
 - Walks 7 to 10 have four legs, and the others have three. A leg is 1 to 6 strides, and a turn is
@@ -65,7 +64,7 @@
   tie are all named. With none to name, 5 right answers count as navigating accurately, and fewer as
   no pattern. After sixteen walks, a hunch that's borne out is named alone. Otherwise the four are
   judged on all sixteen, with 8 in place of 5, whatever the hunch scored. After an early stop,
-  they're judged on all the answers given, with half of those in place of 5 if that's more.
+  they're judged on all the answers given, with more than half in place of 5 after 11 to 15.
 - The summary always shows all four walkers' scores, whichever is named, and then the hunch's if it
   was tested on all six. Each row has a mark for each answer, with any after the tenth set apart.
 - Where the summary says that no habit or walker fits, it speaks only of the rows that it shows. If

@@ -48,9 +48,10 @@ Once you've answered five walks, you can press K at any rest between walks, even
 It asks first, and Y skips the remaining walks. You then get the summary of the walks that you
 answered, and a map of each, with no way back into the game.
 
-The four walkers are judged on all those answers. It takes five matches, or half of the answers if
-that's more: six of 11 or 12, seven of 13 or 14, and eight of 15. A hunch whose test isn't finished
-is never named or mentioned.
+The four walkers are judged on all those answers. It takes five matches of up to ten answers, and
+more than half of 11 to 15: six of 11, seven of 12 or 13, and eight of 14 or 15. So playing on can
+lose a verdict that ten answers had earned. A hunch whose test isn't finished is never named or
+mentioned.
 
 ## Running it
     stet build
@@ -81,9 +82,9 @@ After Space, Enter or Esc has gone back, that key does nothing until it has been
   one, and not otherwise. It's named if, and only if, you answer all six more and it predicts at
   least four. It then predicts more of the sixteen than any of the four walkers does.
 - **Any other verdict** comes from the four walkers. It names the habit that predicts the most of
-  your answers, or all that tie, if that's at least five, at least half, and more than accurate
-  navigation predicts. With none to name, you're "accurate" if at least five and at least half of
-  your answers are right, and otherwise there's "no pattern".
+  your answers, or all that tie, if that's enough and more than accurate navigation predicts. With
+  none to name, you're "accurate" if enough of your answers are right, and otherwise there's "no
+  pattern". Enough is five of up to ten answers, more than half of 11 to 15, or eight of sixteen.
 - **With or without a hunch,** you're only likened to a walker who predicts at least half of your
   answers, and a perfect game never gets a habit. An answer on a map is only put down to a habit
   that the verdict named, and that gives that answer.
@@ -127,9 +128,8 @@ that the game never crashes, or that the search for a walk ends.
   all those walks and the practice.
 - That a walk to pick is always found, and that the picks find an unsteady player's habit in most
   games, seldom one in someone who guesses, and none in someone who leans on one key, even after
-  sixteen walks. That a steady player with a hunch's habit is told so in most games. One exception
-  is known: someone who only presses X and stops after 14 walks gets a habit in about 1 game in
-  2,000. With C it's about 1 in 5,000, and with Z 1 in 10,000.
+  sixteen walks or an early stop. That a steady player with a hunch's habit is told so in most
+  games.
 - The screen, on samples: the flashes and how long they last, where each key is pictured and which
   way it points, the summary's words, marks and scores for each kind of verdict, and each remark
   beside a map. Maps are read back from their dots, to see that both routes are whole, share one

@@ -226,20 +226,15 @@ test "leaning on one key doesn't look like a habit after sixteen walks either" {
   }
 }
 
-test "nor after an early stop, but for a rare one at fourteen walks" {
+test "nor after an early stop" {
   set_time_limit(120s)
   key = each(Direction.all)
-  var named = List<(Int, Int)>()
-  for seed in List.filled_by(20, seed => Int(seed)) + [301] {
-    played = play(seed, _ => key, accepts_offer: true)
-    for done in 5..played.size {
-      if judge(played[..done]) != :no_pattern { named.push((seed, done)) }
-    }
-  }
 
-  // The picker lets a walker give one answer seven times, which is half of fourteen. It can't be
-  // stricter without changing the walks of games that are played to their end.
-  expect named == if key == :behind { [(301, 14)] } else { [] }
+  // With the last three seeds, X, C and Z each match a walker on seven of fourteen walks.
+  for seed in List.filled_by(20, seed => Int(seed)) + [301, 5587, 12146] {
+    played = play(seed, _ => key, accepts_offer: true)
+    for done in 5..played.size { expect judge(played[..done]) == :no_pattern }
+  }
 }
 
 test "a player with a hunch's habit is told so in most games, even if they guess when unsure" {

@@ -11,9 +11,12 @@ pub const rounds_with_test = 16
 const min_matches_for_hunch = 4
 const min_matches_to_bear_out = 4
 
-// Five, or half of the answers if that's more. Someone who only guesses matches a given walker this
-// often in under 0.5% of games.
-fn min_matches(rounds: [Round]) -> Size { max(5, rounds.size.ceil_div(2)) }
+// Someone who only guesses matches a given walker this often in under 0.5% of games. Half isn't
+// enough if the six are cut short, as the picker can let one key match a walker seven times.
+fn min_matches(rounds: [Round]) -> Size {
+  is_test_cut_short = rounds_per_game < rounds.size < rounds_with_test
+  if is_test_cut_short { rounds.size / 2 + 1 } else { max(5, rounds.size.ceil_div(2)) }
+}
 
 pub data Round { question: Question, pointed: Direction }
 
@@ -133,7 +136,7 @@ pub fn judge(rounds: [Round]) -> Verdict {
   }
 
   // The habits that are named are just those that fit best, each once, and there's at least one.
-  // With none to name, it takes five right answers to be called accurate, or half of over ten.
+  // With none to name, it takes as many right answers to be called accurate.
   claim match result {
     :habits(named) => named.size > 0 and every habit in Walker.all {
       named.count(each => each == habit) == if fits_best(rounds, habit) { 1 } else { 0 }
@@ -156,7 +159,13 @@ spec fn bears_out(rounds: [Round], hunch: Hunch) -> Bool {
 }
 
 spec fn enough(rounds: [Round]) -> Int {
-  if rounds.size <= 10 { 5 } else { (rounds.size + 1) / 2 }
+  match rounds.size {
+    0..=10 => 5
+    11 => 6
+    12 | 13 => 7
+    14 | 15 => 8
+    else => (rounds.size + 1) / 2
+  }
 }
 
 spec fn likens_to(verdict: Verdict, walker: Walker) -> Bool {

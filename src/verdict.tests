@@ -83,9 +83,9 @@ test "a hunch that hasn't been tested is never named" {
   expect judge(rounds_of(7, "ZXZCCXCXCX", each("", "hhhhh"))) == :no_pattern
 }
 
-test "however many walks were answered, it takes five matches, and at least half" {
+test "it takes five matches of up to ten, more than half of 11 to 15, and eight of sixteen" {
   (size, needed) =
-    each((5, 5), (6, 5), (9, 5), (10, 5), (11, 6), (12, 6), (13, 7), (14, 7), (15, 8), (16, 8))
+    each((5, 5), (6, 5), (9, 5), (10, 5), (11, 6), (12, 7), (13, 7), (14, 8), (15, 8), (16, 8))
   (walker, verdict) =
     each((Walker.accurate, Verdict.accurate), (Walker.mirrored, Verdict.habits([:mirrored])))
   question = telling_question()
