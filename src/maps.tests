@@ -1,4 +1,6 @@
+import codec
 import random
+import sha256
 import ./helpers { answer_like, for_each_question, rounds_of, telling_question, walk_of }
 import ./hunches { Hunch }
 import ./picker
@@ -309,4 +311,11 @@ test "every route that's redrawn for a near miss has home the way that its capti
     plain = Walker.accurate.imagine(question.walk).bent_toward(pointed)
     if reconstruct(round, :accurate).route != plain { check_pictures(round, :accurate) }
   })
+}
+
+test "the other maps of a game with a near miss are drawn as they always were" {
+  rounds = rounds_of(43, "DQZWW")
+  screens = [0, 1, 3, 4].map(at => screen_for(rounds[at], verdict.judge(rounds)))
+  expect codec.hex(sha256.sha256(screens.join("")))
+    == "eebee4419e6a5cd5ef8daca26de048a57edd66aa88b041f129b53b499f8db5f7"
 }

@@ -58,9 +58,9 @@ fn redraw(real: Route, pointed: Direction, least_turn: F64, degrees_off: F64) ->
 
 // Returns a route for each leg whose length alone can put home in line with `aim`.
 fn with_one_leg_resized(legs: [FeltLeg], aim: Point) -> List<Route> {
-  offsets = Route.of(legs).corners
-    .reversed()
-    .map(corner => { corner.right * aim.ahead - corner.ahead * aim.right })
+  // How far each corner is to the side of that line, starting with home.
+  corners = Route.of(legs).corners.reversed()
+  offsets = corners.map(corner => corner.right * aim.ahead - corner.ahead * aim.right)
 
   var routes = List<Route>()
   for at, leg in legs {
