@@ -34,14 +34,16 @@ it, and the other habits at one. A habit that's between or beyond those, or a mi
 missed or taken for another. The six walks test a hunch against the first four walkers, and not
 against the strengths next to it. A small steady error can cost many right answers.
 
-Someone who guesses among the three keys behind them (Z, X and C) is now and then told that they
-feel a third of each turn, since that walker gives no other answer on the walks that can test it.
+Guessing or a rule of thumb can be named as a habit. Someone who guesses among the three keys behind
+them (Z, X and C) is now and then told that they feel a third of each turn, since that walker gives
+no other answer on the walks that can test it. The wrong habit can also be named if the test is
+skipped, and someone who remembers only the last three legs is called accurate.
 
 ## The maps
 Each map shows the route of a walker who gave your answer. If none did, it bends the true route or a
-named habit's to fit. Where the true route is bent for an answer that's one key from home, every turn
-keeps its side and is from 10° to 170°, though any turn or leg may change size. Any other bent route
-may reverse a turn or double back.
+named habit's to fit. Where the true route is bent for an answer that's one key from home, every
+turn keeps its side and is from 10° to 170°, though any turn or leg may change size. Any other bent
+route may reverse a turn or double back.
 
 ## Stopping early
 Once you've answered five walks, you can press K at any rest between walks, even in the six more.
@@ -105,8 +107,9 @@ After Space, Enter or Esc has gone back, that key does nothing until it has been
   answer a prompt, your walk and answers stand still behind it, and no flash is shown. That the
   terminal library doesn't act on Ctrl-C or Ctrl-Z by itself is only tested.
 - **Once Space, Enter or Esc has gone back from a prompt,** the game doesn't count that key until it
-  has been quiet for 750 ms. Only a press that counts can move on, ask to start over or go back.
-  That the game is told of each repeat, and when it came, is only tested.
+  has been quiet for 750 ms. No walk begins, and nobody is asked to start over, but at a press that
+  counts. Only such a press, or N, goes back. That the game is told of each repeat, and when it
+  came, is only tested.
 - **A game is only cut short** at a rest, from the fifth answer on, by a Y at the prompt that asks
   about stopping. Stopping leads to the summary and keeps every answer, and no walk follows until
   the game starts over.
