@@ -1,101 +1,14 @@
 // A Session runs the view with no terminal.
 import random
 import ./direction { Direction }
-import ./helpers { answer_like, rounds_of, walk_of }
+import ./helpers { rounds_of, walk_of }
 import ./hunches { Hunch }
 import ./picker
+import ./visit {
+  Place, Visit, ctrl_c, ctrl_q, ctrl_z, escape, left_arrow, letters, marks_on, offered_visit, pace,
+  ready_visit, right_arrow, scores_on, stoppable_visit, visit_at, words_at_rest, words_on,
+}
 import ./walkers { Question, Walker }
-
-const pace = 2s
-const escape = "\x1b"
-const ctrl_c = "\x03"
-const ctrl_q = "\x11"
-const ctrl_z = "\x1a"
-const right_arrow = "\x1b[C"
-const left_arrow = "\x1b[D"
-
-// In the order of `Direction.all`.
-const letters = ["w", "e", "d", "c", "x", "z", "a", "q"]
-
-type Visit { game: Game, session: ui.Session }
-
-fn Visit.new(size: (Int, Int) = (80, 24), seed: Int = 1) -> Visit {
-  Visit { game: Game.new(seed), session: ui.Session.new(size) }
-}
-
-fn Visit.screen(edit self) -> Text {
-  frame =
-    @session.render((edit provider) => with ui.View = edit provider { show(edit @game, pace) })
-  frame.text()
-}
-
-fn Visit.press(edit self, keys: Str) -> Text {
-  @session.send_keys(keys)
-  @screen()
-}
-
-fn Visit.wait(edit self, time: Duration) -> Text {
-  @session.advance(time)
-  @screen()
-}
-
-// Starts the next walk, and waits to be asked about it.
-fn Visit.watch(edit self) -> Question {
-  _ = @press(" ")
-  while @game.stage is :watching(_, _) { _ = @wait(pace) }
-  :pointing(question) = @game.stage else panic("it didn't ask")
-  question
-}
-
-// Returns a visit that has come to the first walk that counts.
-fn ready_visit(size: (Int, Int) = (80, 24), seed: Int = 1) -> Visit {
-  var visit = Visit.new(size, seed)
-  _ = visit.watch()
-  _ = visit.press("c")
-  visit
-}
-
-fn Visit.play_like(edit self, walker: Walker) -> Text {
-  for _ in 0..verdict.rounds_per_game {
-    question = @watch()
-    _ = @press(letters[question.answer_of(walker).eighths()])
-  }
-
-  @screen()
-}
-
-// Answers one walk with each of these keys.
-fn Visit.answer(edit self, keys: Str) -> Text {
-  for key in keys.chars {
-    _ = @watch()
-    _ = @press("{key}")
-  }
-
-  @screen()
-}
-
-// Returns a visit that has been offered a test of "still faces the way they set off".
-fn offered_visit() -> Visit {
-  var visit = ready_visit(seed: 7)
-  _ = visit.answer("ZXZCCXCXCX")
-  visit
-}
-
-// Answers one of the six walks for each of these initials, as `answer_like` says.
-fn Visit.test_hunch(edit self, hunch: Hunch, initials: Str) -> Text {
-  for initial in initials.chars {
-    question = @watch()
-    _ = @press(letters[answer_like(initial, question, hunch).eighths()])
-  }
-
-  @screen()
-}
-
-// Returns the lines that have words, with one space between each word and the next.
-fn words_on(screen: Str) -> List<Text> {
-  lines = screen.lines().map(line => line.words().list().join(" "))
-  lines.filter(line => not line.is_empty() and not line.starts_with("──"))
-}
 
 test "the practice walk is followed at once by its map" {
   var visit = Visit.new()
@@ -304,13 +217,6 @@ test "starting over in mid-flash gives the new walk's first cue its whole time" 
   expect visit.wait(1ms).contains("Walk 4 strides")
 }
 
-// What a rest says below the last answer. It names K from the fifth on.
-fn words_at_rest(done: Int) -> List<Text> {
-  next: List<Text> = ["Press Space for walk {done + 1}.", "You'll see how you did at the end."]
-  if done < 5 { return next + ["Space: next walk Esc: start over"] }
-  next + ["Press K to stop here, and see it now.", "Space: next walk K: stop here Esc: start over"]
-}
-
 test "the screen between walks doesn't give away whether the answer was right" {
   walker = each(Walker.accurate, Walker.mirrored)
   var visit = ready_visit()
@@ -334,12 +240,6 @@ test "the summary names the player's habit" {
   expect screen.contains("You point like someone who {words}.")
   right = visit.game.rounds.count(round => round.pointed == round.question.right_answer)
   expect screen.contains("You pointed home on {right} of 10 walks.")
-}
-
-// Reads the number at the end of each of the summary's rows of marks.
-fn scores_on(screen: Str) -> List<Int> {
-  rows = screen.lines().filter(line => line.contains("·") or line.contains("●"))
-  rows.filter_map(row => row.words().last()?.to_int())
 }
 
 test "four matches of ten earn no verdict" {
@@ -425,41 +325,6 @@ test "Esc and Y work in a walk, at its question, between walks and among the map
 
   _ = visit.press(escape)
   expect visit.press("y").contains("Space: start") and visit.game.rounds.is_empty()
-}
-
-// Every screen but the welcome.
-type Place =
-  | walk
-  | practice_map
-  | question
-  | rest
-  | fifth_rest
-  | summary
-  | third_map
-  | offer
-  | twelfth_walk
-  | early_summary
-
-fn visit_at(place: Place) -> Visit {
-  var visit = match place {
-    :walk => Visit.new()
-    :fifth_rest | :early_summary => stoppable_visit()
-    :offer | :twelfth_walk => offered_visit()
-    else => ready_visit()
-  }
-
-  match place {
-    :walk => _ = visit.press(" ")
-    :practice_map | :fifth_rest | :offer => {}
-    :early_summary => _ = visit.press("ky")
-    :question => _ = visit.watch()
-    :rest | :twelfth_walk => _ = visit.answer("W")
-    :summary | :third_map => _ = visit.play_like(:mirrored)
-  }
-
-  if place == :twelfth_walk { expect visit.press(" ").contains("Walk 12 of 16") }
-  if place == :third_map { expect visit.press("   ").contains("Map 3 of 10") }
-  visit
 }
 
 test "a prompt says what's at stake and which keys answer it, and shows nothing else" {
@@ -855,13 +720,6 @@ test "a key that's held through walk 11 isn't its answer" {
   expect visit.press("w").contains("11 of 16 done")
 }
 
-// Returns a visit at its first rest that names K. It has answered as the mirrored walker does.
-fn stoppable_visit() -> Visit {
-  var visit = ready_visit(seed: 7)
-  _ = visit.answer("QADEZ")
-  visit
-}
-
 test "K does nothing until five walks have been answered" {
   var visit = ready_visit(seed: 7)
   for key in "QADE".chars {
@@ -939,17 +797,6 @@ test "a short game takes five matches for a verdict" {
   expect scores_on(screen) == scores and marks_on(screen) == List.filled(4, (keys.size, 0))
   expect visit.press(left_arrow).contains("Map {keys.size} of {keys.size}\n")
 }
-
-// Counts the marks in each of the summary's rows, before the bar and after it.
-fn marks_on(screen: Str) -> List<(Int, Int)> {
-  rows = screen.lines().filter(line => line.contains("·") or line.contains("●"))
-  rows.map(row => {
-    (before, after) = row.cut_text("│")
-    (count_marks(before), count_marks(after else ""))
-  })
-}
-
-fn count_marks(text: Str) -> Int { text.count("·") + text.count("●") }
 
 test "nothing speaks of a hunch whose test was cut short, however well it did" {
   var visit = offered_visit()
