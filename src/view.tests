@@ -1,11 +1,8 @@
-// A Session runs the view with no terminal.
-import random
+// The ordinary course of a game on the screen: flashes, pointing, rests and maps. Other subjects
+// have their own files, named view_*.tests.
 import ./direction { Direction }
-import ./helpers { rounds_of, walk_of }
-import ./picker
 import ./visit {
-  Place, Visit, escape, left_arrow, letters, marks_on, offered_visit, pace, ready_visit,
-  right_arrow, scores_on, stoppable_visit, visit_at, words_at_rest, words_on,
+  Visit, left_arrow, letters, pace, ready_visit, right_arrow, words_at_rest, words_on,
 }
 import ./walkers { Walker }
 
@@ -157,189 +154,4 @@ test "a game can be played on a screen of any size" (columns: u8, rows: u8) {
   expect visit.game.stage == :summary
   _ = visit.press(" ")
   expect visit.game.stage == :reviewing(0)
-}
-
-test "the offer names its keys, but not the hunch or a score" {
-  var visit = offered_visit()
-  expect words_on(visit.screen()) == [
-    "Point the Way Home 10 of 10 done",
-    "You pointed ↓ straight behind.",
-    "We have a hunch about how you find your way.",
-    "Press Space or Enter to test it on six more walks.",
-    "Press K to skip them, and see how you did.",
-    "Space or Enter: six more walks K: skip Esc: start over",
-  ]
-
-  screen = visit.press(each(" ", "\r"))
-  expect screen.contains("Walk 11 of 16") and screen.contains("You set off from home")
-}
-
-test "K skips to the summary of ten walks and their maps, with no word of the hunch" {
-  var visit = offered_visit()
-  offer = visit.screen()
-  expect visit.press("W") == offer and visit.press(right_arrow) == offer
-  prompt = visit.press(escape)
-  expect prompt.contains("start over?") and visit.press("K") == prompt
-  expect visit.press(" ") == offer and visit.wait(1s) == offer
-  screen = visit.press(each("k", "K"))
-  expect scores_on(screen) == [0, 2, 1, 1] and screen.contains("all your own")
-  expect not screen.contains("hunch")
-  for number in 1..=10 {
-    map = visit.press(" ")
-    expect map.contains("Map {number} of 10") and map.contains("This route would fit your answer.")
-  }
-
-  expect visit.press(" ") == screen
-}
-
-test "six more walks bear out a hunch, and sixteen maps follow" {
-  var visit = offered_visit()
-  for number in 11..=16 {
-    question = visit.watch()
-    expect visit.screen().contains("Walk {number} of 16")
-    turned = question.walk.sum(leg => leg.turn)
-    way = Direction.all[(question.right_answer.eighths() + turned).floor_mod(8)]
-    rest = visit.press(letters[way.eighths()])
-    if number == 16 { break }
-    expect words_on(rest)
-      == ["Point the Way Home {number} of 16 done", "You pointed {way.arrow} {way.words}."]
-        + words_at_rest(number)
-  }
-
-  screen = visit.screen()
-  expect scores_on(screen) == [0, 2, 1, 1, 16] and screen.contains("6 of 6")
-  expect screen.contains("You point like someone who still faces the way they set off.")
-  map = visit.press(" ")
-  expect map.contains("Map 1 of 16")
-    and map.contains("walk 6, right 135°, walk 2, right 45°, walk 3")
-  expect map.contains("You pointed ↙ behind and left") and map.contains("face as you set off")
-  for number in 2..=16 { expect visit.press(" ").contains("Map {number} of 16") }
-  expect visit.press(" ") == screen
-}
-
-test "starting over forgets the hunch" {
-  var visit = offered_visit()
-  _ = visit.test_hunch(:faces_first_leg, "hh")
-  expect visit.press(" ").contains("Walk 13 of 16")
-  for key in [escape, "y"] { _ = visit.press(key) }
-  _ = visit.answer("C")
-  expect visit.press(" ").contains("Walk 1 of 10")
-  screen = visit.play_like(:accurate)
-  expect screen.contains("You pointed home on 10 of 10 walks.") and scores_on(screen).size == 4
-}
-
-test "an offer that isn't accepted leaves the next visitor's walks as they were" {
-  var visit = offered_visit(), rng = random.new(7)
-  for at in 0..10 { _ = picker.next_question(visit.game.rounds[..at], edit rng) }
-  if each(false, true) { _ = visit.press("k") }
-  for key in [escape, "y"] { _ = visit.press(key) }
-  _ = visit.answer("CWWWWWWWWWW")
-  rounds = visit.game.rounds
-  for at in 0..10 {
-    expect rounds[at].question == picker.next_question(rounds[..at], edit rng)
-  }
-}
-
-test "a seed repeats the six walks" {
-  var visit = offered_visit()
-  _ = visit.test_hunch(:faces_first_leg, "hah-hh")
-  expect visit.game.rounds == rounds_of(7, "ZXZCCXCXCX", "hah-hh")
-}
-
-test "K does nothing but at the offer and the later rests" {
-  var newcomer = Visit.new()
-  welcome_screen = newcomer.screen()
-  expect newcomer.press("kK") == welcome_screen
-
-  var visit = visit_at(each(Place.all.filter(place => place is not :offer | :fifth_rest)))
-  screen = visit.screen()
-  expect visit.press("kK") == screen
-}
-
-test "once the six have begun, neither K alone nor an arrow cuts them short" {
-  var visit = offered_visit()
-  slips = "kK{left_arrow}{right_arrow}{right_arrow}"
-  for done in 11..16 {
-    _ = visit.watch()
-    expect visit.press(slips).contains("Which way is home?")
-    _ = visit.press("w")
-    rest = visit.press("{left_arrow}{right_arrow}{right_arrow}")
-    expect rest.contains("{done} of 16 done") and visit.game.stage == :resting
-    expect visit.press(slips).contains("Do you want to stop here?") and visit.press("n") == rest
-  }
-}
-
-test "K does nothing until five walks have been answered" {
-  var visit = ready_visit(seed: 7)
-  for key in "QADE".chars {
-    rest = visit.answer("{key}")
-    expect not rest.contains("K") and visit.press("kK") == rest
-  }
-
-  house = visit.press(" ")
-  expect house.contains("Walk 5 of 10") and visit.press("kK") == house
-  _ = visit.watch()
-  question = visit.screen()
-  expect visit.press("kK") == question
-  expect visit.press("Z").contains("K: stop here")
-}
-
-test "K and Y lead to the summary of five walks and their maps, and never to walk 6" {
-  var visit = stoppable_visit()
-  _ = visit.press("K")
-  screen = visit.press(each("y", "Y"))
-  expect screen.contains("You pointed home on 0 of 5 walks.") and scores_on(screen) == [0, 0, 0, 5]
-  expect screen.contains("You point like someone who confuses left and right.")
-  expect screen.contains("Five walks give a hint") and not visit.session.has_quit()
-  for number in 1..=5 { expect visit.press(" ").contains("Map {number} of 5\n") }
-  expect visit.screen().contains("From home, walk 4, left 90°, walk 6, right 90°, walk 1\n")
-  expect visit.press(" ") == screen
-}
-
-test "after an early stop, the next visitor has ten new walks, and can't stop at once" {
-  var visit = visit_at(:early_summary)
-  for key in [escape, "Y"] { _ = visit.press(key) }
-  _ = visit.answer("C")
-  question = visit.watch()
-  expect visit.screen().contains("Walk 1 of 10")
-  expect question.walk == walk_of([(0, 6), (-2, 5), (3, 1)])
-  rest = visit.press("W")
-  expect rest.contains("1 of 10 done") and visit.press("kK") == rest
-}
-
-// Returns a visit at the rest after so many answers.
-fn resting_visit(done: Size) -> Visit {
-  var visit = ready_visit(seed: 7)
-  _ = visit.answer("ZXZCCXCXCXZXXQW"[..done])
-  visit
-}
-
-test "at any rest, a stop gives a mark and a map for each answered walk, and no other" {
-  done = each(5, 6, 7, 8, 9, 11, 12, 13, 14, 15)
-  var visit = resting_visit(done)
-  answered = copy visit.game.rounds
-  screen = visit.press("ky")
-  expect marks_on(screen) == List.filled(4, (min(done, 10), max(done - 10, 0)))
-  for at, round in answered {
-    map = visit.press(" ")
-    expect map.contains("Map {at + 1} of {done}\n")
-    expect map.contains("You pointed {round.pointed.arrow}")
-    expect map.contains("Home was {round.question.right_answer.arrow}")
-    expect visit.press("kywn") == map
-  }
-
-  expect visit.press("\r") == screen and visit.game.rounds == answered
-}
-
-test "a stop gives the next visitor the walks that starting over would have" {
-  done = each(5, 9, 11, 15)
-  var stopped = resting_visit(done), restarted = resting_visit(done)
-  _ = stopped.press("ky ")
-  for key in [escape, "y"] {
-    _ = stopped.press(key)
-    _ = restarted.press(key)
-  }
-
-  expect stopped.answer("CWWWWWWWWWW") == restarted.answer("CWWWWWWWWWW")
-  expect stopped.game.rounds == restarted.game.rounds
 }
