@@ -137,6 +137,20 @@ test "a pace of no time is refused" {
   expect main() == 2 and Log.lines.any(line => line.contains("has to be more than 0s"))
 }
 
+test "a command line that's wrong is refused in one line on standard error" {
+  line = each("--pace fast", "--pace 2", "--seed seven", "--speed 2s", "extra")
+  Env.arguments = line.words().map(word => "{word}")
+  expect main() == 2 and Stdout.out.is_empty()
+  expect Log.lines is [message] and not message.contains("\n")
+}
+
+test "a seed can be negative" {
+  // This stops after five walks, to see the first one's map.
+  keys = [" ", "c", " ", "x", " ", "x", " ", "x", " ", "x", " ", "x", "k", "y", " ", "\x11", "y"]
+  expect run_with_keys(keys, ["--seed", "-1"]) == 0
+  expect was_shown("From home, walk 5, right 90°, walk 5, left 135°, walk 1\n")
+}
+
 test "Ctrl-C isn't a success" {
   run_as_written()
   Stdin.after(1s, "\x03")

@@ -2,7 +2,7 @@
 // have their own files, named view_*.tests.
 import ./direction { Direction }
 import ./visit {
-  Visit, left_arrow, letters, pace, ready_visit, right_arrow, words_at_rest, words_on,
+  Visit, left_arrow, letters, pace, ready_visit, right_arrow, visit_at, words_at_rest, words_on,
 }
 import ./walkers { Walker }
 
@@ -129,6 +129,34 @@ test "the maps follow the summary, and lead back to it" {
 
   expect visit.press(" ").contains("You point like")
   expect visit.press(left_arrow).contains("Map 10 of 10")
+}
+
+test "pointing keys do nothing at the summary, and ← pages back through every map" {
+  var visit = visit_at(:early_summary)
+  summary = visit.screen()
+  for key in ["W", "X", "8"] { expect visit.press(key) == summary }
+  for number in reverse 1..=5 {
+    expect visit.press(left_arrow).contains("Map {number} of 5\n")
+  }
+
+  expect visit.press(left_arrow) == summary
+}
+
+test "a map fills an enlarged window, and is as it was back at 80 by 24" {
+  var visit = visit_at(:early_summary)
+  small = visit.press(" ")
+  visit.session.resize((120, 40))
+  large = visit.screen()
+  expect large.contains("Home was ↗ ahead and right")
+  expect large.contains("You pointed ↖ ahead and left")
+
+  // The panels reach the margins, and have every row but the three above and the two below.
+  panel_rows = large.lines().filter(line => line.count("│") == 4)
+  expect panel_rows.size == 33 and panel_rows.all(row => row.char_count() == 119)
+  expect panel_rows.all(row => row.starts_with(" │") and row.ends_with("│"))
+
+  visit.session.resize((80, 24))
+  expect visit.screen() == small
 }
 
 test "no key shows a map before the game's end, but for the practice walk's" (choices: List<u8>) {

@@ -54,6 +54,16 @@ fn Visit.expect_hold_to_go_back(edit self, key: Str, screen: Str) {
   }
 }
 
+// Presses each key 150 ms after what came before it.
+fn Visit.tap(edit self, keys: [Str]) -> Text {
+  for key in keys {
+    _ = @wait(150ms)
+    _ = @press(key)
+  }
+
+  @screen()
+}
+
 fn bottom_line(screen: Str) -> Text { words_on(screen).last() else panic("the screen is blank") }
 
 fn above_bottom_line(screen: Str) -> List<Text> {
@@ -251,4 +261,26 @@ test "going back with Space doesn't forget a pointing key that may still be down
   }
 
   expect visit.screen().contains("Which way is home?") and visit.game.rounds.is_empty()
+}
+
+test "a key that went back is still ignored after starting over" {
+  var visit = stoppable_visit(), newcomer = Visit.new()
+  welcome = newcomer.screen()
+  ignored = visit.tap(["K", " ", escape, "Y", " "])
+  expect above_bottom_line(ignored) == above_bottom_line(welcome) and bottom_line(ignored) == let_go
+  expect visit.wait(1s) == welcome
+  screen = visit.press(" ")
+  expect screen.contains("Practice") and screen.contains("You set off from home")
+}
+
+test "a held pointing key and a held Space each have their own line, and another key answers" {
+  var visit = stoppable_visit()
+  _ = visit.watch()
+  question = visit.tap([escape, "X", " ", " "])
+  expect words_on(question)[1..3]
+    == ["Which way is home?", "Let go of the key for a moment, and then point."]
+  expect bottom_line(question) == let_go
+  rest = visit.tap(["C"])
+  expect rest.contains("6 of 10 done") and rest.contains("You pointed ↘")
+  expect bottom_line(rest) == let_go
 }

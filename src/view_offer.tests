@@ -4,7 +4,8 @@ import ./direction { Direction }
 import ./helpers { rounds_of }
 import ./picker
 import ./visit {
-  escape, left_arrow, letters, offered_visit, right_arrow, scores_on, words_at_rest, words_on,
+  escape, left_arrow, letters, offered_visit, right_arrow, scores_on, stoppable_visit,
+  words_at_rest, words_on,
 }
 
 test "the offer names its keys, but not the hunch or a score" {
@@ -93,6 +94,16 @@ test "starting over forgets the hunch" {
   expect visit.press(" ").contains("Walk 1 of 10")
   screen = visit.play_like(:accurate)
   expect screen.contains("You pointed home on 10 of 10 walks.") and scores_on(screen).size == 4
+}
+
+test "a visitor who follows an abandoned game can have a hunch borne out" {
+  var visit = stoppable_visit()
+  for key in [escape, "Y"] { _ = visit.press(key) }
+  _ = visit.answer("C")
+  expect visit.answer("ADZCQECZAE").contains("We have a hunch")
+  screen = visit.answer("WWQZQC")
+  expect scores_on(screen) == [0, 0, 0, 3, 16] and screen.contains("predicted 6 of 6")
+  expect screen.contains("You point like someone who points away from home.")
 }
 
 test "an offer that isn't accepted leaves the next visitor's walks as they were" {
