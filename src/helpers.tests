@@ -1,5 +1,5 @@
 // Shared by the tests of several modules.
-import random
+import random { Rng }
 import ./direction { Direction }
 import ./hunches { Hunch }
 import ./picker
@@ -11,35 +11,88 @@ pub fn walk_of(legs: [(Turn, Strides)]) -> Walk {
   legs.map(((turn, strides)) => Leg { turn, strides })
 }
 
-// The accurate walker answers →, the underturning ↘, the forgetful ↓ and the mirrored ←.
-pub fn telling_question() -> Question {
-  Question.of(walk_of([(0, 6), (2, 1), (1, 3)])) else panic("it has no clear answer")
+pub fn question_of(legs: [(Turn, Strides)]) -> Question {
+  Question.of(walk_of(legs)) else panic("it has no clear answer")
 }
 
-// The rounds that the first visitor plays with this seed, if they answer with these letters. Any
-// that test the hunch follow, and are answered as `answer_like` says.
-pub fn rounds_of(seed: Int, keys: Str, initials: Str = "") -> List<Round> {
-  var rng = random.new(seed), played = List<Round>()
-  for key in keys.bytes {
-    pointed = Direction.all["WEDCXZAQ".find(key) else panic("that key doesn't point")]
-    played.push(Round { question: picker.next_question(played, edit rng), pointed })
-  }
+pub fn practice_question() -> Question { question_of([(0, 4), (2, 4)]) }
 
-  for initial in initials.chars {
-    hunch = hunch_from(played) else panic("there's no hunch")
-    question = picker.next_test(hunch, played, edit rng)
-    played.push(Round { question, pointed: answer_like(initial, question, hunch) })
+// The accurate walker answers →, the underturning ↘, the forgetful ↓ and the mirrored ←.
+pub fn telling_question() -> Question { question_of([(0, 6), (2, 1), (1, 3)]) }
+
+// Plays a game of so many walks. Those after the tenth test `hunch`, or by default the player's
+// own, and the game ends at ten if there's none. `answer` is given the question, the rounds before
+// it and `rng`.
+pub fn play_with(
+  edit rng: Rng,
+  answer: fn(Question, [Round], edit Rng) -> Direction,
+  walks: Size = 10,
+  hunch: Hunch? = none,
+) -> List<Round> {
+  var played = List<Round>()
+  while played.size < walks {
+    question = if played.size < 10 {
+      picker.next_question(played, edit rng)
+    } else {
+      tested = hunch else hunch_from(played) else break
+      picker.next_test(tested, played, edit rng)
+    }
+
+    pointed = answer(question, played, edit rng)
+    played.push(Round { question, pointed })
   }
 
   played
 }
 
-// The answer of the hunch for an h, of the walker with that initial, or of none of them for a dash.
-pub fn answer_like(initial: Char, question: Question, hunch: Hunch) -> Direction {
-  var answers = Walker.all.map(walker => question.answer_of(walker))
-  answers.push(hunch.answer(question) else panic("the hunch is unsure"))
-  answers.extend(Direction.all.filter(key => not answers.has(key)))
-  answers["aufmh-".char_list().find(initial) else panic("that's nobody's initial")]
+// The first visitor's game with this seed, for a player who goes by the question alone.
+pub fn play(
+  seed: Int,
+  answer: fn(Question) -> Direction,
+  walks: Size = 10,
+  hunch: Hunch? = none,
+) -> List<Round> {
+  var rng = random.new(seed)
+  play_with(edit rng, (question, _, edit _) => answer(question), walks, hunch)
+}
+
+// The first visitor's game with this seed, if they answer with these letters. Any walks that test
+// the hunch follow, and are answered as `answer_like` says.
+pub fn rounds_of(seed: Int, keys: Str, initials: Str = "") -> List<Round> {
+  var rng = random.new(seed)
+  walks = keys.size + initials.size
+  rounds = play_with(
+    edit rng,
+    (question, before, edit _) => if before.size < keys.size {
+      Direction.all["WEDCXZAQ".find(keys[before.size]) else panic("that key doesn't point")]
+    } else {
+      answer_like(Char(initials[before.size - keys.size]), question, hunch_from(before))
+    },
+    walks,
+  )
+  if rounds.size < walks { panic("there's no hunch") }
+  rounds
+}
+
+// The answer of the walker with this initial, of the hunch for an h, or of none of them for a dash.
+pub fn answer_like(initial: Char, question: Question, hunch: Hunch? = none) -> Direction {
+  of_hunch = hunch?.answer(question)
+  match initial {
+    'a' => question.answer_of(:accurate)
+    'u' => question.answer_of(:underturning)
+    'f' => question.answer_of(:forgetful)
+    'm' => question.answer_of(:mirrored)
+    'h' => of_hunch else panic("there's no hunch that's sure")
+    '-' => Direction.all.first_where(key => {
+      key != of_hunch and Walker.all.all(walker => question.answer_of(walker) != key)
+    }) else panic("five walkers can't use eight keys")
+    else => panic("that's nobody's initial")
+  }
+}
+
+// Each of these rounds' questions, with each of the eight answers.
+pub fn with_every_key(rounds: [Round]) -> List<Round> {
+  rounds.flat_map(round => Direction.all.map(pointed => Round { ..round, pointed }))
 }
 
 // Visits every walk of this many legs that turns between each leg and the next.

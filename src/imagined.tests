@@ -1,9 +1,9 @@
-import random
 import ./direction { Direction }
-import ./helpers { for_each_question, rounds_of, telling_question, walk_of }
-import ./picker
+import ./helpers {
+  for_each_question, play, practice_question, question_of, rounds_of, telling_question, walk_of,
+  with_every_key,
+}
 import ./route { Point }
-import ./walkers { Question }
 
 fn reconstruct_for(pointed: Direction, verdict: Verdict) -> Imagined {
   reconstruct(Round { question: telling_question(), pointed }, verdict)
@@ -49,15 +49,9 @@ test "a route that nearly loops back to its last corner isn't blown up by bendin
 }
 
 test "the imagined route always has home where the player pointed" (seed: Int, habit: Walker) {
-  var rng = random.new(seed), played = List<Round>()
   verdict: Verdict = if habit == :accurate { :accurate } else { :habits([habit]) }
-  for _ in 0..10 {
-    question = picker.next_question(played, edit rng)
-    for pointed in Direction.all {
-      expect reconstruct(Round { question, pointed }, verdict).route.way_home() == pointed
-    }
-
-    played.push(Round { question, pointed: question.answer_of(habit) })
+  for round in with_every_key(play(seed, question => question.answer_of(habit))) {
+    expect reconstruct(round, verdict).route.way_home() == round.pointed
   }
 }
 
@@ -138,15 +132,13 @@ test "a near miss isn't drawn as confusing left and right" {
 }
 
 test "nor is it if the hunch's route is the true one, because the turns cancel" {
-  walk = walk_of([(0, 2), (2, 1), (-2, 6)])
-  question = Question.of(walk) else panic("it has no clear answer")
+  question = question_of([(0, 2), (2, 1), (-2, 6)])
   route = reconstruct(Round { question, pointed: :behind_right }, :hunch(:faces_first_leg)).route
-  expect turns_as(route, walk) and route.way_home() == :behind_right
+  expect turns_as(route, question.walk) and route.way_home() == :behind_right
 }
 
 fn practice_route(pointed: Direction) -> Route {
-  question = Question.of(walk_of([(0, 4), (2, 4)])) else panic("it has no clear answer")
-  reconstruct(Round { question, pointed }, :accurate).route
+  reconstruct(Round { question: practice_question(), pointed }, :accurate).route
 }
 
 test "X on the practice walk still turns right" {
@@ -155,7 +147,7 @@ test "X on the practice walk still turns right" {
 }
 
 test "D, W and Z on the practice walk are drawn as any other answer is" {
-  legs = walk_of([(0, 4), (2, 4)])
+  legs = practice_question().walk
   expect practice_route(:right) == Walker.accurate.imagine(legs).bent_toward(:right)
   expect practice_route(:ahead) == Walker.accurate.imagine(legs).bent_toward(:ahead)
   expect practice_route(:behind_left) == Walker.mirrored.imagine(legs)

@@ -1,10 +1,12 @@
 import codec
 import random
 import sha256
-import ./helpers { answer_like, for_each_question, rounds_of, telling_question, walk_of }
+import ./helpers {
+  answer_like, for_each_question, play, play_with, practice_question, question_of, rounds_of,
+  telling_question, with_every_key,
+}
 import ./hunches { Hunch }
 import ./picker
-import ./walkers { Question }
 
 // The default size is the room that an 80 by 24 terminal leaves.
 fn frame_for(round: Round, verdict: Verdict, size: (Int, Int) = (78, 20)) -> Frame {
@@ -44,7 +46,7 @@ test "the two routes are side by side, with the walk and both answers in words" 
 }
 
 test "the longest walk is given in full, on one line" {
-  question = Question.of(walk_of([(0, 1), (3, 3), (2, 6), (1, 2)])) else panic("it isn't clear")
+  question = question_of([(0, 1), (3, 3), (2, 6), (1, 2)])
   expect screen_for(Round { question, pointed: :left }, :accurate).lines()[0].trim()
     == "From home, walk 1, right 135°, walk 3, right 90°, walk 6, right 45°, walk 2"
 }
@@ -82,7 +84,7 @@ test "a map's remark speaks of a habit just if it was named and gave that answer
 }
 
 test "a right answer that the named habit would give too may have been luck" {
-  question = Question.of(walk_of([(0, 1), (1, 4), (-2, 4)])) else panic("it has no clear answer")
+  question = question_of([(0, 1), (1, 4), (-2, 4)])
   round = Round { question, pointed: :behind_left }
   expect remark_for(round, :habits([:forgetful])) == "✓ Right, though perhaps by luck."
   expect remark_for(round, each(:habits([:mirrored]), :accurate, :no_pattern)) == "✓ Right!"
@@ -101,21 +103,14 @@ test "each picture has home the way that its caption says" (seed: Int, pointed: 
 }
 
 test "that holds for the practice walk, whose two legs are never picked" {
-  question = Question.of(walk_of([(0, 4), (2, 4)])) else panic("it has no clear answer")
-  check_pictures(Round { question, pointed: each(Direction.all) }, :accurate)
+  check_pictures(Round { question: practice_question(), pointed: each(Direction.all) }, :accurate)
 }
 
 test "that holds through whole games, whichever habit is named" {
   set_time_limit(120s)
   for seed in 0..100 {
-    var rng = random.new(seed), played = List<Round>()
-    for _ in 0..10 {
-      question = picker.next_question(played, edit rng)
-      for pointed in Direction.all {
-        check_pictures(Round { question, pointed }, :habits([Walker.all[1 + seed % 3]]))
-      }
-
-      played.push(Round { question, pointed: question.right_answer })
+    for round in with_every_key(play(seed, question => question.right_answer)) {
+      check_pictures(round, :habits([Walker.all[1 + seed % 3]]))
     }
   }
 }
@@ -242,17 +237,11 @@ test "both routes are drawn whole, at one scale, with the way home and no other 
   set_time_limit(120s)
   size = each((78, 20), (79, 20), (79, 46), (131, 39))
   habit = each(Walker.all[1..])
-  var rng = random.new(Int(habit)), played = List<Round>()
-  for _ in 0..10 {
-    question = picker.next_question(played, edit rng)
-    for pointed in Direction.all {
-      round = Round { question, pointed }
-      frame = frame_for(round, :habits([habit]), size)
-      seemed = reconstruct(round, :habits([habit])).route
-      expect has_one_scale_for(pictures_in(frame), Walker.accurate.imagine(question.walk), seemed)
-    }
-
-    played.push(Round { question, pointed: question.answer_of(habit) })
+  for round in with_every_key(play(Int(habit), question => question.answer_of(habit))) {
+    frame = frame_for(round, :habits([habit]), size)
+    real = Walker.accurate.imagine(round.question.walk)
+    seemed = reconstruct(round, :habits([habit])).route
+    expect has_one_scale_for(pictures_in(frame), real, seemed)
   }
 }
 
@@ -287,17 +276,13 @@ test "with a hunch, all sixteen pairs of pictures have home the way that their c
   hunch = each(Hunch.all)
   var rng = random.new(Int(hunch))
   for _ in 0..10 {
-    var played = List<Round>()
-    for at in 0..16 {
-      question = if at < 10 {
-        picker.next_question(played, edit rng)
-      } else {
-        picker.next_test(hunch, played, edit rng)
-      }
-
-      for pointed in Direction.all { check_pictures(Round { question, pointed }, :hunch(hunch)) }
-      played.push(Round { question, pointed: hunch.answer(question) else question.right_answer })
-    }
+    played = play_with(
+      edit rng,
+      (question, _, edit _) => hunch.answer(question) else question.right_answer,
+      walks: 16,
+      hunch: hunch,
+    )
+    for round in with_every_key(played) { check_pictures(round, :hunch(hunch)) }
   }
 }
 

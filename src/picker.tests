@@ -1,25 +1,9 @@
 import codec
 import random
 import sha256
-import ./helpers { for_each_walk, telling_question }
+import ./helpers { for_each_walk, play, telling_question }
 import ./route { FeltLeg, Route }
-import ./verdict { Verdict, hunch_from, judge, rounds_per_game, rounds_with_test }
-
-fn play(seed: Int, answer: fn(Question) -> Direction, accepts_offer: Bool = false) -> List<Round> {
-  var rng = random.new(seed), played = List<Round>()
-  for _ in 0..rounds_per_game {
-    question = next_question(played, edit rng)
-    played.push(Round { question, pointed: answer(question) })
-  }
-
-  while accepts_offer and played.size < rounds_with_test {
-    hunch = hunch_from(played) else break
-    question = next_test(hunch, played, edit rng)
-    played.push(Round { question, pointed: answer(question) })
-  }
-
-  played
-}
+import ./verdict { Verdict, judge, rounds_per_game, rounds_with_test }
 
 fn verdict_of(walker: Walker) -> Verdict {
   if walker == :accurate { :accurate } else { :habits([walker]) }
@@ -188,17 +172,18 @@ test "there are always walks left that split all four walkers" {
 }
 
 test "six new walks set a hunch apart from the four walkers" (seed: Int, hunch: Hunch) {
-  var rng = random.new(seed), played = play(seed, question => question.right_answer)
-  while played.size < rounds_with_test {
-    question = next_test(hunch, played, edit rng)
-    pointed = hunch.answer(question) else panic("the hunch is unsure")
+  played = play(seed, question => question.right_answer, walks: 16, hunch: hunch)
+  var answers = List<Direction>()
+  for round in played[10..] {
+    question = round.question
+    answer = hunch.answer(question) else panic("the hunch is unsure")
     expect question.walk.size == 3 and question.walk.count(leg => leg.turn is -3 | 3) <= 1
-    expect Walker.all.all(walker => question.answer_of(walker) != pointed)
-    played.push(Round { question, pointed })
+    expect Walker.all.all(walker => question.answer_of(walker) != answer)
+    answers.push(answer)
   }
 
   expect Set.of(played.map(round => "{round.question.walk}")).size == 16
-  expect Direction.all.all(key => played[10..].count(round => round.pointed == key) <= 2)
+  expect Direction.all.all(key => answers.count(answer => answer == key) <= 2)
 }
 
 test "every hunch has two walks left for each of three keys, whatever was played before" {
@@ -222,7 +207,7 @@ test "leaning on one key doesn't look like a habit after sixteen walks either" {
 
   // With the last three seeds, walks drawn freely have the forgetful walker answer ↓ eight times.
   for seed in List.filled_by(20, seed => Int(seed)) + [301, 4575, 7928] {
-    expect judge(play(seed, _ => key, accepts_offer: true)) == :no_pattern
+    expect judge(play(seed, _ => key, walks: 16)) == :no_pattern
   }
 }
 
@@ -232,7 +217,7 @@ test "nor after an early stop" {
 
   // With the last three seeds, X, C and Z each match a walker on seven of fourteen walks.
   for seed in List.filled_by(20, seed => Int(seed)) + [301, 5587, 12146] {
-    played = play(seed, _ => key, accepts_offer: true)
+    played = play(seed, _ => key, walks: 16)
     for done in 5..played.size { expect judge(played[..done]) == :no_pattern }
   }
 }
@@ -242,11 +227,8 @@ test "a player with a hunch's habit is told so in most games, even if they guess
   hunch = each(Hunch.all)
   var rng = random.new(1), found = 0
   for seed in 0..20 {
-    played = play(
-      seed,
-      question => hunch.answer(question) else Direction.all[rng.below(8)],
-      accepts_offer: true,
-    )
+    played =
+      play(seed, question => hunch.answer(question) else Direction.all[rng.below(8)], walks: 16)
     if judge(played) == :hunch(hunch) { found += 1 }
   }
 

@@ -1,22 +1,11 @@
 import random
 import ./direction { Direction }
-import ./helpers { rounds_of, telling_question, walk_of }
-import ./picker
-import ./walkers { Question }
+import ./helpers { answer_like, play_with, question_of, rounds_of, telling_question }
 
-// Each letter is the initial of the walker whose answer the player gave, and a dash is nobody's.
+// A round for each initial, which is answered as `answer_like` says.
 fn rounds_like(initials: Str) -> List<Round> {
-  initials.char_list().map(initial => {
-    pointed: Direction = match initial {
-      'a' => :right
-      'u' => :behind_right
-      'f' => :behind
-      'm' => :left
-      else => :ahead
-    }
-
-    Round { question: telling_question(), pointed }
-  })
+  question = telling_question()
+  initials.char_list().map(initial => Round { question, pointed: answer_like(initial, question) })
 }
 
 // The lines that aren't blank, in the room that an 80 by 24 terminal leaves.
@@ -84,7 +73,7 @@ test "two habits that tie are both named and explained" {
 
 test "a tie of three fits the screen, and an answer that two walkers gave is marked for both" {
   // The underturning and forgetful walkers both answer ↘.
-  question = Question.of(walk_of([(0, 3), (2, 4), (2, 3)])) else panic("it has no clear answer")
+  question = question_of([(0, 3), (2, 4), (2, 3)])
   rounds = List.filled(5, Round { question, pointed: :behind_right }) + rounds_like("mmmmm")
   expect lines_for(rounds) == [
     "You pointed home on 0 of 10 walks.",
@@ -140,7 +129,7 @@ test "an accurate player isn't told that no habit fits better, above a row that 
 
 test "a tie of three fits the screen beside a hunch too" {
   // All three mistaken walkers answer ↖.
-  question = Question.of(walk_of([(0, 4), (-3, 4), (-3, 1)])) else panic("it has no clear answer")
+  question = question_of([(0, 4), (-3, 4), (-3, 1)])
   rounds = List.filled(4, Round { question: telling_question(), pointed: :behind_left })
     + rounds_like("uuffmm")
     + List.filled(6, Round { question, pointed: :ahead_left })
@@ -203,21 +192,17 @@ test "with the offer skipped, the summary doesn't speak for the walkers that it 
 // A game of sixteen walks, or ten if it has no hunch. The player answers as this hunch does, or
 // accurately, or at random, and the seed decides how often.
 fn mixed_game(seed: Int, habit: Hunch) -> List<Round> {
-  var rng = random.new(seed), played = List<Round>()
+  var rng = random.new(seed)
   (steady, accurate) = (rng.float(), rng.float())
-  while played.size < 16 {
-    question = if played.size < 10 {
-      picker.next_question(played, edit rng)
+  play_with(edit rng, (question, _, edit dice) => {
+    slip = if dice.float() < accurate {
+      question.right_answer
     } else {
-      picker.next_test(verdict.hunch_from(played) else break, played, edit rng)
+      Direction.all[dice.below(8)]
     }
 
-    slip = if rng.float() < accurate { question.right_answer } else { Direction.all[rng.below(8)] }
-    pointed = if rng.float() < steady { habit.answer(question) else slip } else { slip }
-    played.push(Round { question, pointed })
-  }
-
-  played
+    if dice.float() < steady { habit.answer(question) else slip } else { slip }
+  }, walks: 16)
 }
 
 // The scores of the walkers whom this line speaks for. That's all twelve, unless it says otherwise.
