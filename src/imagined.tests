@@ -55,7 +55,7 @@ test "the imagined route always has home where the player pointed" (seed: Int, h
   }
 }
 
-test "that holds for every walk that can be picked, every key and every verdict" {
+test "the imagined route has home where the player pointed, for any walk, key and habits" {
   set_time_limit(120s)
   var named = List<Walker>()
   for habit in Walker.all[1..] {
@@ -70,7 +70,7 @@ test "that holds for every walk that can be picked, every key and every verdict"
   })
 }
 
-test "it holds with every hunch too" {
+test "the imagined route has home where the player pointed, for any walk, key and hunch" {
   set_time_limit(120s)
   verdict = Verdict.hunch(each(Hunch.all))
   for_each_question(question => {
@@ -131,7 +131,7 @@ test "a near miss isn't drawn as confusing left and right" {
   expect turns_in(route).all(turn => 10.0 <= side * turn <= 170.0) and route.way_home() == pointed
 }
 
-test "nor is it if the hunch's route is the true one, because the turns cancel" {
+test "a near miss keeps its turns if they cancel, and so the hunch's route is the true one" {
   question = question_of([(0, 2), (2, 1), (-2, 6)])
   route = reconstruct(Round { question, pointed: :behind_right }, :hunch(:faces_first_leg)).route
   expect turns_as(route, question.walk) and route.way_home() == :behind_right

@@ -77,58 +77,64 @@ test "Ctrl with Q, C or Z doesn't leave a visitor at the shell" {
   expect game_survives([each("\x1a", "\x11", "\x03"), "n"])
 }
 
-// The library acts by itself on some keys that the view doesn't take, which no claim can see.
-test "no control key ends a game unasked, on any screen, with Alt or without" {
-  set_time_limit(120s)
-  slip = "{each("", "\x1b")}{Char(u8(each(0..32)))}"
+// Space and then this key, in turn. Two presses finish the practice walk, and two more each walk.
+fn presses(count: Size, pointing_key: Str) -> List<Text> {
+  List.filled_by(count, at => if at % 2 == 0 { " " } else { "{pointing_key}" })
+}
 
-  // The slip comes right after the key that brings up a walk, the practice map, the screen between
-  // walks, the summary or a map, or else it waits for a question.
-  (count, waits) = each((1, false), (2, false), (4, false), (22, false), (23, false), (3, true))
-  var keys: List<Text> = List.filled_by(count, at => if at % 2 == 0 { " " } else { "c" })
-  if count >= 22 { keys[21].add("k") }  // The tenth answer may lead to an offer.
-  if waits { keys.push(slip) } else { keys[count - 1].add(slip) }
+// Runs once for each control key, with Alt and without. It's sent after `keys`, or together with
+// the last of them if `is_at_once`. The library acts by itself on some keys that the view doesn't
+// take, which no claim can see.
+fn expect_control_keys_to_be_harmless(
+  take keys: List<Text>,
+  is_at_once: Bool = false,
+  options: List<Text> = [],
+) {
+  slip = "{each("", "\x1b")}{Char(u8(each(0..32)))}"
+  if is_at_once { keys[keys.size - 1].add(slip) } else { keys.push(slip) }
 
   // The program is still running a minute later, and hasn't gone back to the welcome.
   Signals.after(1m, :term)
-  _ = run_with_keys(keys.map(key => key[..]))
+  _ = run_with_keys(keys.map(key => key[..]), options)
   expect Signals.exit_signal == :term
   expect Stdout.out.utf8_lossy().count("Can you find your way home") == 1
 }
 
-test "nor does one at the offer" {
+test "no control key ends a game unasked, on any screen, with Alt or without" {
   set_time_limit(120s)
-  slip = "{each("", "\x1b")}{Char(u8(each(0..32)))}"
-  keys: List<Str> = List.filled_by(22, at => if at % 2 == 0 { " " } else { "x" })
-  Signals.after(1m, :term)
-  _ = run_with_keys(keys + [slip[..]], ["--seed", "7"])
-  expect Signals.exit_signal == :term and Stdout.out.contains("We have a hunch")
-  expect Stdout.out.utf8_lossy().count("Can you find your way home") == 1
+
+  // It comes right after the key that brings up a walk, the practice map, the screen between walks,
+  // the summary or a map, or else it waits for a question.
+  (count, is_at_once) = each((1, true), (2, true), (4, true), (22, true), (23, true), (3, false))
+  var keys = presses(count, "c")
+  if count >= 22 { keys[21].add("k") }  // The tenth answer may lead to an offer.
+  expect_control_keys_to_be_harmless(keys, is_at_once)
 }
 
-test "nor does one at K's prompt, or cut the game short" {
+test "no control key ends a game at the offer" {
   set_time_limit(120s)
-  slip = "{each("", "\x1b")}{Char(u8(each(0..32)))}"
-  keys: List<Str> = List.filled_by(12, at => if at % 2 == 0 { " " } else { "x" })
-  Signals.after(1m, :term)
-  _ = run_with_keys(keys + ["k", slip[..]])
-  expect Signals.exit_signal == :term and Stdout.out.contains("Do you want to stop here?")
-  expect not Stdout.out.contains("give a hint")
-  expect Stdout.out.utf8_lossy().count("Can you find your way home") == 1
+  expect_control_keys_to_be_harmless(presses(22, "x"), options: ["--seed", "7"])
+  expect Stdout.out.contains("We have a hunch")
 }
 
-test "no other key that types a character loses the game, with Alt or without" {
+test "no control key ends a game at K's prompt, or cuts it short" {
+  set_time_limit(120s)
+  expect_control_keys_to_be_harmless(presses(12, "x") + ["k"])
+  expect Stdout.out.contains("Do you want to stop here?") and not Stdout.out.contains("give a hint")
+}
+
+test "no key that types a character loses the game, with Alt or without" {
   set_time_limit(120s)
   expect game_survives(["{each("", "\x1b")}{Char(u8(each(32..=127)))}"])
 }
 
-test "nor do Enter, Tab, the arrows or the function keys" {
+test "Enter, Tab, the arrows and the function keys don't lose the game" {
   key = each("\r", "\t", "\x1b[A", "\x1b[D", "\x1b[1;3D", "\x1b[3~", "\x1bOP")
   expect game_survives(["{each("", "\x1b")}{key}"])
 }
 
 // The library doesn't know this key, so it would read an Esc in front as Esc. These are xterm's.
-test "nor does the number pad's 5 with Num Lock off, with Alt or without" {
+test "the number pad's 5 with Num Lock off doesn't lose the game, with Alt or without" {
   expect game_survives([each("\x1b[E", "\x1b[1;3E")])
 }
 
@@ -146,8 +152,8 @@ test "a command line that's wrong is refused in one line on standard error" {
 
 test "a seed can be negative" {
   // This stops after five walks, to see the first one's map.
-  keys = [" ", "c", " ", "x", " ", "x", " ", "x", " ", "x", " ", "x", "k", "y", " ", "\x11", "y"]
-  expect run_with_keys(keys, ["--seed", "-1"]) == 0
+  keys = presses(12, "x") + ["k", "y", " ", "\x11", "y"]
+  expect run_with_keys(keys.map(key => key[..]), ["--seed", "-1"]) == 0
   expect was_shown("From home, walk 5, right 90°, walk 5, left 135°, walk 1\n")
 }
 
@@ -217,7 +223,7 @@ test "the terminal is put back after SIGTERM" {
   expect Terminal.mode is :normal and Signals.exit_signal == :term
 }
 
-test "it says so if there's no terminal" {
+test "the program says so if there's no terminal" {
   Terminal.attached = false
   expect main() == 1 and Log.lines.any(line => line.contains("can't use the terminal"))
 }

@@ -51,7 +51,7 @@ test "the longest walk is given in full, on one line" {
     == "From home, walk 1, right 135°, walk 3, right 90°, walk 6, right 45°, walk 2"
 }
 
-test "a habit that the verdict didn't name isn't named beside a map either" {
+test "a habit that the verdict didn't name isn't named beside a map" {
   screen = screen_for(Round { question: telling_question(), pointed: :left }, :accurate)
   expect screen.contains("This route would fit your answer.") and not screen.contains("swapped")
 }
@@ -102,11 +102,11 @@ test "each picture has home the way that its caption says" (seed: Int, pointed: 
   check_pictures(Round { question: picker.next_question([], edit rng), pointed }, :no_pattern)
 }
 
-test "that holds for the practice walk, whose two legs are never picked" {
+test "the practice walk's pictures have home the way that their captions say" {
   check_pictures(Round { question: practice_question(), pointed: each(Direction.all) }, :accurate)
 }
 
-test "that holds through whole games, whichever habit is named" {
+test "a whole game's pictures have home the way that their captions say, with any habit" {
   set_time_limit(120s)
   for seed in 0..100 {
     for round in with_every_key(play(seed, question => question.right_answer)) {
@@ -298,7 +298,7 @@ test "every route that's redrawn for a near miss has home the way that its capti
   })
 }
 
-test "the other maps of a game with a near miss are drawn as they always were" {
+test "in a game with a near miss, the other answers' maps keep their exact pictures" {
   rounds = rounds_of(43, "DQZWW")
   screens = [0, 1, 3, 4].map(at => screen_for(rounds[at], verdict.judge(rounds)))
   expect codec.hex(sha256.sha256(screens.join("")))

@@ -201,7 +201,7 @@ test "every hunch has two walks left for each of three keys, whatever was played
   expect keys * max_same_hunch_answers >= rounds_with_test - rounds_per_game
 }
 
-test "leaning on one key doesn't look like a habit after sixteen walks either" {
+test "leaning on one key doesn't look like a habit after sixteen walks" {
   set_time_limit(120s)
   key = each(Direction.all)
 
@@ -211,7 +211,7 @@ test "leaning on one key doesn't look like a habit after sixteen walks either" {
   }
 }
 
-test "nor after an early stop" {
+test "leaning on one key doesn't look like a habit after an early stop" {
   set_time_limit(120s)
   key = each(Direction.all)
 

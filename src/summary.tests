@@ -127,7 +127,7 @@ test "an accurate player isn't told that no habit fits better, above a row that 
   expect lines_for(rounds_of(2, "DAQWXZEEQX", "hh-aaa"))[2].starts_with("No habit below explains")
 }
 
-test "a tie of three fits the screen beside a hunch too" {
+test "a tie of three fits the screen beside a hunch" {
   // All three mistaken walkers answer ↖.
   question = question_of([(0, 4), (-3, 4), (-3, 1)])
   rounds = List.filled(4, Round { question: telling_question(), pointed: :behind_left })

@@ -156,7 +156,7 @@ test "a short game takes five matches for a verdict" {
   expect visit.press(left_arrow).contains("Map {keys.size} of {keys.size}\n")
 }
 
-test "the four walkers are judged on the answers after the tenth too" {
+test "after a stop, the four walkers are judged on the answers beyond the tenth as well" {
   var visit = ready_visit(seed: 1)
   _ = visit.answer("CCZXADAACZAD")
   screen = visit.press("KY")
