@@ -1,6 +1,7 @@
 // The course of a visitor's game. This module knows nothing about the screen, and reads no clock.
 import random { Rng }
 import ./direction { Direction }
+import ./held_keys { CommandKey, HeldKeys, Press }
 import ./hunches { Hunch }
 import ./picker
 import ./verdict { Round, hunch_from, rounds_per_game, rounds_with_test }
@@ -11,20 +12,8 @@ import ./walkers { Question, Walker }
 const practice = Question.of([Leg { turn: 0, strides: 4 }, Leg { turn: 2, strides: 4 }])
   else panic("the practice walk has no clear answer")
 
-// A terminal doesn't say when a key comes up, and one that's held just repeats. The longest gap is
-// before the first repeat, and is 660 ms at most unless someone has changed the setting.
-const max_repeat_gap = 750ms
-
 // With fewer answers than this, no walker could match often enough for a verdict.
 const min_rounds_to_stop = 5
-
-data Press { way: Direction, time: Duration }
-
-// The keys that go back from a prompt, and have another use on the screens behind it.
-pub type BackKey = space | enter | escape
-
-// The press that went back from a prompt, or its latest repeat.
-data BackPress { time: Duration, is_repeat: Bool }
 
 pub type Stage =
   | welcome
@@ -45,8 +34,7 @@ pub type Game {
   pub readonly rounds: List<Round> = [],
   pub readonly is_practice: Bool = true,
   pub readonly prompt: Prompt? = none,  // the stage waits behind this
-  early_press: Press? = none,  // the last key to go down in a walk or prompt, at its latest repeat
-  back_presses: [BackPress?; 3] = [none; 3],  // one for each BackKey
+  pub readonly held: HeldKeys = HeldKeys.new(),
   rng: Rng,
 }
   // There's no verdict, or map of a walk that counts, until five have been answered.
@@ -85,20 +73,15 @@ pub type Game {
   // Only an answer adds a round, and only a new visitor takes any away.
   claim every method except [point, start_over] { @rounds == old @rounds }
   // Nothing makes the game forget that a key may still be down.
-  claim every method except [point] { @early_press == old @early_press }
-  claim every method except [press, go_back] { @back_presses == old @back_presses }
+  claim every method except [point] { @held.pointing == old @held.pointing }
+  claim every method except [press_command_key, go_back] { @held.commands == old @held.commands }
   // A visitor who hasn't begun has nothing to lose.
   claim if @stage == :welcome { @prompt is none }
   claim every method except [ask, go_back, start_over, stop] { @prompt == old @prompt }
   // Nothing moves behind a prompt, and the walks to come aren't changed by it.
   claim every method except [start_over, stop] {
     if old @prompt is not none {
-      identical(self, Game {
-        ..old self,
-        prompt: @prompt,
-        early_press: @early_press,
-        back_presses: @back_presses,
-      })
+      identical(self, Game { ..old self, prompt: @prompt, held: @held })
     }
   }
 
@@ -227,32 +210,29 @@ pub fn Game.show_next_cue(edit self) {
   @stage = if is_last { :pointing(question) } else { :watching(question, cue + 1) }
 }
 
-// Returns the way of a key that went down during a walk or a prompt, if it may not have come up
-// yet.
-pub fn Game.held_key(self, now: Duration) -> Direction? {
-  press = try @early_press
-  if now - press.time <= max_repeat_gap { press.way } else { none }
+spec fn repeats(earlier: Press?, pointed: Direction, now: Duration) -> Bool {
+  earlier is some(press) and press.key == :direction(pointed) and now - press.time <= 750ms
 }
 
-spec fn repeats(earlier: Press?, pointed: Direction, now: Duration) -> Bool {
-  earlier is some(press) and press.way == pointed and now - press.time <= 750ms
+spec fn is_press_of(latest: Press?, pointed: Direction, now: Duration) -> Bool {
+  latest is some(press) and press.key == :direction(pointed) and press.time == now
 }
 
 pub fn Game.point(edit self, pointed: Direction, now: Duration) {
   // A key that goes down during a walk or a prompt is remembered for as long as it keeps repeating.
   claim if old @stage is :watching(_, _)
       or @prompt is not none
-      or repeats(old @early_press, pointed, now) {
-    @early_press == Press { way: pointed, time: now }
+      or repeats(old @held.pointing, pointed, now) {
+    is_press_of(@held.pointing, pointed, now)
   } else {
-    @early_press == old @early_press
+    @held.pointing == old @held.pointing
   }
 
   // Any other key counts when the player is asked, once, and for the walk that they were asked
   // about. No key counts at any other time.
   claim if old @stage is :pointing(question)
       and @prompt is none
-      and not repeats(old @early_press, pointed, now) {
+      and not repeats(old @held.pointing, pointed, now) {
     @stage is not :pointing(_)
       and @rounds
         == if @is_practice { old @rounds } else { old @rounds + [Round { question, pointed }] }
@@ -267,11 +247,11 @@ pub fn Game.point(edit self, pointed: Direction, now: Duration) {
     @stage == if hunch_from(@rounds) is none { :summary } else { :offer }
   }
 
-  if @stage is :watching(_, _) or @prompt is not none or @held_key(now) == pointed {
-    @early_press = Press { way: pointed, time: now }
-    return
+  if @stage is :watching(_, _) or @prompt is not none {
+    return @held.begin_wait(:direction(pointed), now)
   }
 
+  if not @held.press(:direction(pointed), now) { return }
   :pointing(question) = @stage else return
   round = Round { question, pointed }
   if @is_practice {
@@ -304,46 +284,31 @@ pub fn Game.ask(edit self, prompt: Prompt) {
 }
 
 // `key` is none for N, which has no other use, and so does no harm if it's held.
-pub fn Game.go_back(edit self, key: BackKey?, now: Duration) {
-  claim identical(self, Game { ..old self, prompt: none, back_presses: @back_presses })
-  claim every each in BackKey.all {
+pub fn Game.go_back(edit self, key: CommandKey?, now: Duration) {
+  claim identical(self, Game { ..old self, prompt: none, held: @held })
+  claim every each in CommandKey.all {
     @last_seen(each) == if each == key { now } else { (old self).last_seen(each) }
   }
 
   @prompt = none
-  if key is some(used) {
-    @back_presses[Int(used)] = BackPress { time: now, is_repeat: false }
-  }
+  if key is some(used) { @held.begin_wait(:command(used), now) }
 }
 
 // Returns whether this press counts.
-pub fn Game.press(edit self, key: BackKey, now: Duration) -> Bool {
+pub fn Game.press_command_key(edit self, key: CommandKey, now: Duration) -> Bool {
   // A key that went back doesn't count until it has been quiet, however long it keeps repeating.
   claim result == not ((old self).last_seen(key) is some(time) and now - time <= 750ms)
-  claim every each in BackKey.all {
+  claim every each in CommandKey.all {
     @last_seen(each) == if each == key and not result { now } else { (old self).last_seen(each) }
   }
 
-  claim identical(self, Game { ..old self, back_presses: @back_presses })
+  claim identical(self, Game { ..old self, held: @held })
 
-  if @held_back_key(key, now) is none { return true }
-  @back_presses[Int(key)] = BackPress { time: now, is_repeat: true }
-  false
+  @held.press(:command(key), now)
 }
 
 // When this key last went back from a prompt, or repeated after doing so.
-spec fn Game.last_seen(self, key: BackKey) -> Duration? { @back_presses[Int(key)]?.time }
-
-// Returns this key's latest press, if it went back from a prompt and may not have come up yet.
-fn Game.held_back_key(self, key: BackKey, now: Duration) -> BackPress? {
-  press = try @back_presses[Int(key)]
-  if now - press.time <= max_repeat_gap { press } else { none }
-}
-
-// Says whether a press has been ignored, of a key that still wouldn't count.
-pub fn Game.is_ignoring_back_key(self, now: Duration) -> Bool {
-  BackKey.all.any(key => @held_back_key(key, now) is some(press) and press.is_repeat)
-}
+spec fn Game.last_seen(self, key: CommandKey) -> Duration? { @held.commands[Int(key)]?.time }
 
 // Forgets this visitor. The next one gets different walks.
 pub fn Game.start_over(edit self) {

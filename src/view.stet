@@ -2,7 +2,8 @@
 import extra/term_ui as ui
 import extra/tui { Key, Style }
 import ./flash
-import ./game { BackKey, Game, Prompt }
+import ./game { Game, Prompt }
+import ./held_keys { CommandKey }
 import ./keypad
 import ./maps
 import ./summary
@@ -77,7 +78,7 @@ pub fn show(edit game: Game, pace: Duration) {
   }
 
   if keypad.pressed() is some(way) { game.point(way, ui.elapsed()) }
-  key = fresh_back_key(edit game)
+  key = fresh_command_key(edit game)
   if game.prompt is none {
     handle_stage_keys(edit game, key)
   } else {
@@ -87,22 +88,22 @@ pub fn show(edit game: Game, pace: Duration) {
   _ = ui.is_pressed(:char('z'), mods: :ctrl)  // Otherwise the library would suspend the program.
 }
 
-table key_for(key: BackKey) -> Key {
+table key_for(key: CommandKey) -> Key {
   :space  => :char(' ')
   :enter  => :enter
   :escape => :escape
 }
 
 // Returns which of these keys has just been pressed, unless it's still held from going back.
-fn fresh_back_key(edit game: Game) -> BackKey? {
-  for key in BackKey.all {
-    if ui.is_pressed(key_for(key)) and game.press(key, ui.elapsed()) { return key }
+fn fresh_command_key(edit game: Game) -> CommandKey? {
+  for key in CommandKey.all {
+    if ui.is_pressed(key_for(key)) and game.press_command_key(key, ui.elapsed()) { return key }
   }
 
   none
 }
 
-fn handle_stage_keys(edit game: Game, key: BackKey?) {
+fn handle_stage_keys(edit game: Game, key: CommandKey?) {
   proved require game.prompt is none
 
   if key is some(:space | :enter) { game.go_on() }
@@ -122,7 +123,7 @@ fn handle_stage_keys(edit game: Game, key: BackKey?) {
   }
 }
 
-fn handle_prompt_keys(edit game: Game, key: BackKey?) {
+fn handle_prompt_keys(edit game: Game, key: CommandKey?) {
   if ui.is_pressed(:char('y')) or ui.is_pressed(:char('Y')) {
     match game.prompt {
       some(:start_over) => game.start_over()
@@ -157,8 +158,8 @@ spec fn was_n_pressed() -> Bool {
   any ui.is_pressed(key, mods, _) returned true { key is :char('n' | 'N') and mods == :plain }
 }
 
-spec fn counted(key: BackKey) -> Bool {
-  any Game.press(_, pressed, _) returned true { pressed == key }
+spec fn counted(key: CommandKey) -> Bool {
+  any Game.press_command_key(_, pressed, _) returned true { pressed == key }
 }
 
 fn show_stage(game: Game) {
@@ -228,10 +229,17 @@ fn show_prompt(prompt: Prompt) {
 
 // A held key doesn't count, so the player is told why, until it has come up.
 fn advice(game: Game) -> Str {
-  if game.held_key(ui.elapsed()) is none { return "Point from the way you're facing now." }
-  _ = ui.every("held key", 50ms)
-  "Let go of the key for a moment, and then point."
+  if game.held.is_pointing_key_waiting(ui.elapsed()) {
+    keep_redrawing()
+    return "Let go of the key for a moment, and then point."
+  }
+
+  "Point from the way you're facing now."
 }
+
+// Nothing says when a key comes up, so it takes a timer for "Let go" to give way to the usual
+// words.
+fn keep_redrawing() { _ = ui.every("held key", 50ms) }
 
 fn centered(children: fn()) {
   ui.spacer()
@@ -265,8 +273,8 @@ fn progress(game: Game) -> Text {
 }
 
 fn footer(game: Game) -> Str {
-  if game.is_ignoring_back_key(ui.elapsed()) {
-    _ = ui.every("held back key", 50ms)  // The usual words have to come back by themselves.
+  if game.held.is_command_key_repeating(ui.elapsed()) {
+    keep_redrawing()
     return "Let go of the key for a moment."
   }
 
