@@ -2,11 +2,10 @@
 import random { Rng }
 import ./direction { Direction }
 import ./held_keys { CommandKey, HeldKeys, Press }
-import ./hunches { Hunch }
 import ./picker
 import ./verdict { Round, hunch_from, rounds_per_game, rounds_with_test }
 import ./walk { Leg }
-import ./walkers { Question, Walker }
+import ./walkers { Hunch, MainWalker, Question, main_walkers }
 
 // One right angle, which is enough to show that home is pointed to from the way you end up facing.
 const practice = Question.of([Leg { turn: 0, strides: 4 }, Leg { turn: 2, strides: 4 }])
@@ -321,7 +320,7 @@ pub fn Game.start_over(edit self) {
 }
 
 // A visitor who always answers as one of the four does is told so, whichever walks they were given.
-pub proof fn steady_player_is_told_so(game: Game, walker: Walker) {
+pub proof fn steady_player_is_told_so(game: Game, walker: MainWalker) {
   require game.stage is :summary | :reviewing(_)
   require every round in game.rounds { round.pointed == round.question.answer_of(walker) }
   claim verdict.judge(game.rounds)
@@ -331,7 +330,7 @@ pub proof fn steady_player_is_told_so(game: Game, walker: Walker) {
   prove verdict.matches(rounds, walker) == rounds.size
   prove if rounds.size >= 10 { verdict.matches(rounds[..10], walker) == 10 }
   prove 5 <= rounds.size <= 10
-  prove every rival in Walker.all {
+  prove every rival in main_walkers {
     rival == walker or verdict.matches(rounds, rival) < rounds.size
   } by {
     if rival != walker {
@@ -350,20 +349,20 @@ pub proof fn walk_tests_the_hunch(game: Game, hunch: Hunch, at: Size) {
 
 // A hunch that's named predicts more of all sixteen answers than any of the four walkers does, and
 // so more than accurate navigation.
-pub proof fn named_hunch_fits_best(game: Game, hunch: Hunch, walker: Walker) {
+pub proof fn named_hunch_fits_best(game: Game, hunch: Hunch, walker: MainWalker) {
   require verdict.judge(game.rounds) == :hunch(hunch)
-  claim verdict.hunch_matches(game.rounds, hunch) > verdict.matches(game.rounds, walker)
+  claim verdict.matches(game.rounds, hunch) > verdict.matches(game.rounds, walker)
 
   // It was ahead after ten, and no answer that it predicted after that counts for the walker too.
   (ten, six) = (game.rounds[..10], game.rounds[10..])
   prove game.rounds.size == 16 and hunch_from(ten) == hunch
-  prove verdict.hunch_matches(ten, hunch) > verdict.matches(ten, walker)
+  prove verdict.matches(ten, hunch) > verdict.matches(ten, walker)
   prove every at in 0..6 {
-    not (six[at].fits(hunch) and six[at].is_predicted_by(walker))
+    not (six[at].is_predicted_by(hunch) and six[at].is_predicted_by(walker))
   } by {
     walk_tests_the_hunch(game, hunch, 10 + at)
   }
 
-  prove verdict.hunch_matches(six, hunch) + verdict.matches(six, walker) <= 6
+  prove verdict.matches(six, hunch) + verdict.matches(six, walker) <= 6
   prove game.rounds == ten + six
 }

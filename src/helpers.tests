@@ -1,11 +1,10 @@
 // Shared by the tests of several modules.
 import random { Rng }
 import ./direction { Direction }
-import ./hunches { Hunch }
 import ./picker
 import ./verdict { Round, hunch_from }
 import ./walk { Leg, Strides, Turn, Walk }
-import ./walkers { Question, Walker }
+import ./walkers { Hunch, Question, main_walkers }
 
 pub fn walk_of(legs: [(Turn, Strides)]) -> Walk {
   legs.map(((turn, strides)) => Leg { turn, strides })
@@ -84,7 +83,7 @@ pub fn answer_like(initial: Char, question: Question, hunch: Hunch? = none) -> D
     'm' => question.answer_of(:mirrored)
     'h' => of_hunch else panic("there's no hunch that's sure")
     '-' => Direction.all.first_where(key => {
-      key != of_hunch and Walker.all.all(walker => question.answer_of(walker) != key)
+      key != of_hunch and main_walkers.all(walker => question.answer_of(walker) != key)
     }) else panic("five walkers can't use eight keys")
     else => panic("that's nobody's initial")
   }
@@ -122,7 +121,7 @@ pub fn for_each_question(visit: fn(Question)) {
       question = Question.of(legs) else return
 
       // The four walkers needn't differ about a walk that tests a hunch, which has three legs.
-      answers = Set.of(Walker.all.map(walker => question.answer_of(walker)))
+      answers = Set.of(main_walkers.map(walker => question.answer_of(walker)))
       if leg_count == 3 or answers.size >= 3 { visit(question) }
     })
   }

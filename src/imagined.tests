@@ -4,6 +4,8 @@ import ./helpers {
   with_every_key,
 }
 import ./route { Point }
+import ./walkers { MainWalker, hunches }
+import ./walk { Walk }
 
 fn reconstruct_for(pointed: Direction, verdict: Verdict) -> Imagined {
   reconstruct(Round { question: telling_question(), pointed }, verdict)
@@ -13,13 +15,12 @@ fn route_of(walker: Walker) -> Route { walker.imagine(telling_question().walk) }
 
 test "a right answer is drawn as the true route" {
   expect reconstruct_for(:right, :habits([:mirrored]))
-    == Imagined { route: route_of(:accurate), like: :walker(:accurate) }
+    == Imagined { route: route_of(:accurate), like: :accurate }
 }
 
 test "a habit's route is only put down to that habit if the verdict names it" {
   route = route_of(:mirrored)
-  expect reconstruct_for(:left, :habits([:mirrored]))
-    == Imagined { route, like: :walker(:mirrored) }
+  expect reconstruct_for(:left, :habits([:mirrored])) == Imagined { route, like: :mirrored }
   expect reconstruct_for(:left, each(:accurate, :no_pattern, :habits([:forgetful])))
     == Imagined { route, like: none }
 }
@@ -48,7 +49,7 @@ test "a route that nearly loops back to its last corner isn't blown up by bendin
   expect route.bent_toward(each(Direction.all)).corners.all(corner => corner.distance() < 10.0)
 }
 
-test "the imagined route always has home where the player pointed" (seed: Int, habit: Walker) {
+test "the imagined route always has home where the player pointed" (seed: Int, habit: MainWalker) {
   verdict: Verdict = if habit == :accurate { :accurate } else { :habits([habit]) }
   for round in with_every_key(play(seed, question => question.answer_of(habit))) {
     expect reconstruct(round, verdict).route.way_home() == round.pointed
@@ -57,8 +58,8 @@ test "the imagined route always has home where the player pointed" (seed: Int, h
 
 test "the imagined route has home where the player pointed, for any walk, key and habits" {
   set_time_limit(120s)
-  var named = List<Walker>()
-  for habit in Walker.all[1..] {
+  var named = List<MainWalker>()
+  for habit in main_walkers[1..] {
     if each(false, true) { named.push(habit) }
   }
 
@@ -72,7 +73,7 @@ test "the imagined route has home where the player pointed, for any walk, key an
 
 test "the imagined route has home where the player pointed, for any walk, key and hunch" {
   set_time_limit(120s)
-  verdict = Verdict.hunch(each(Hunch.all))
+  verdict = Verdict.hunch(each(hunches))
   for_each_question(question => {
     for pointed in Direction.all {
       expect reconstruct(Round { question, pointed }, verdict).route.way_home() == pointed
@@ -84,7 +85,7 @@ test "a hunch's route is only used if the hunch was borne out" {
   round = rounds_of(7, "Z")[0]
   walk = round.question.walk
   expect reconstruct(round, :hunch(:faces_first_leg))
-    == Imagined { route: Hunch.faces_first_leg.imagine(walk), like: :hunch(:faces_first_leg) }
+    == Imagined { route: Walker.faces_first_leg.imagine(walk), like: :faces_first_leg }
   expect reconstruct(round, each(:accurate, :no_pattern))
     == Imagined { route: Walker.accurate.imagine(walk).bent_toward(:behind_left), like: none }
 }
@@ -98,7 +99,7 @@ test "someone who still faces the way they set off imagines the first leg pointi
 
 test "where the hunch is unsure, its route is still bent if it's the nearer one" {
   question = rounds_of(1, "CC")[1].question
-  route = Hunch.feels_half.imagine(question.walk)
+  route = Walker.feels_half.imagine(question.walk)
   real = Walker.accurate.imagine(question.walk)
 
   // Home seems to be between → and ↘, and is really ↖.
@@ -173,8 +174,8 @@ fn routes_to_bend(walk: Walk, verdict: Verdict) -> List<Route> {
 
 // Checks the map of an answer that no walker gave, since any other isn't bent.
 fn check_bend(round: Round, verdict: Verdict) {
-  if Walker.all.any(walker => round.is_predicted_by(walker)) { return }
-  if verdict is :hunch(hunch) and round.fits(hunch) { return }
+  if main_walkers.any(walker => round.is_predicted_by(walker)) { return }
+  if verdict is :hunch(hunch) and round.is_predicted_by(hunch) { return }
   walk = round.question.walk
   routes = routes_to_bend(walk, verdict)
   nearest = routes.min_by(route => route.nearest_way().steps_to(round.pointed)) else panic("none")
@@ -196,8 +197,8 @@ test "the true route keeps its turns when bent for any near miss, and no other m
   set_time_limit(120s)
   verdict = each(
     [Verdict.accurate, :no_pattern, :habits([:underturning, :forgetful, :mirrored])]
-      + Walker.all[1..].map(habit => Verdict.habits([habit]))
-      + Hunch.all.map(hunch => Verdict.hunch(hunch))
+      + main_walkers[1..].map(habit => Verdict.habits([habit]))
+      + hunches.map(hunch => Verdict.hunch(hunch))
   )
   for_each_question(question => {
     for pointed in Direction.all { check_bend(Round { question, pointed }, verdict) }

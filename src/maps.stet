@@ -3,7 +3,7 @@ import extra/term_ui as ui
 import extra/tui { Frame, Style }
 import ./direction { Direction }
 import ./dots { Dots }
-import ./imagined { Likeness, reconstruct }
+import ./imagined { reconstruct }
 import ./route { Point, Route, degrees_apart }
 import ./verdict { Round, Verdict }
 import ./walk { Walk, cues }
@@ -43,21 +43,21 @@ fn show_way(lead: Str, way: Direction) {
   ui.label("{lead} {way.arrow} {way.words}", style: Style { bold: true }, align: :center)
 }
 
-table remark(like: Likeness?, is_right: Bool) -> Str {
-  some(:walker(:accurate))         | _     => "✓ Right!"
-  _                                | true  => "✓ Right, though perhaps by luck."
-  some(:walker(:underturning))     | false => "✗ The turns seem to have shrunk."
-  some(:walker(:forgetful))        | false => "✗ The start seems to have faded."
-  some(:walker(:mirrored))         | false => "✗ Left and right seem swapped."
-  some(:hunch(:faces_first_leg))   | false => "✗ You seem to face as you set off."
-  some(:hunch(:points_away))       | false => "✗ You seem to point away from home."
-  some(:hunch(:feels_third))       | false => "✗ The turns seem cut to a third."
-  some(:hunch(:feels_half))        | false => "✗ The turns seem cut by half."
-  some(:hunch(:feels_five_sixths)) | false => "✗ The turns seem a sixth too small."
-  some(:hunch(:adds_sixth))        | false => "✗ The turns seem a sixth too big."
-  some(:hunch(:adds_third))        | false => "✗ The turns seem a third too big."
-  some(:hunch(:adds_half))         | false => "✗ The turns seem half as big again."
-  none                             | false => "✗ This route would fit your answer."
+table remark(like: Walker?, is_right: Bool) -> Str {
+  some(:accurate)          | _     => "✓ Right!"
+  _                        | true  => "✓ Right, though perhaps by luck."
+  some(:underturning)      | false => "✗ The turns seem to have shrunk."
+  some(:forgetful)         | false => "✗ The start seems to have faded."
+  some(:mirrored)          | false => "✗ Left and right seem swapped."
+  some(:faces_first_leg)   | false => "✗ You seem to face as you set off."
+  some(:points_away)       | false => "✗ You seem to point away from home."
+  some(:feels_third)       | false => "✗ The turns seem cut to a third."
+  some(:feels_half)        | false => "✗ The turns seem cut by half."
+  some(:feels_five_sixths) | false => "✗ The turns seem a sixth too small."
+  some(:adds_sixth)        | false => "✗ The turns seem a sixth too big."
+  some(:adds_third)        | false => "✗ The turns seem a third too big."
+  some(:adds_half)         | false => "✗ The turns seem half as big again."
+  none                     | false => "✗ This route would fit your answer."
 }
 
 fn in_words(walk: Walk) -> Text {

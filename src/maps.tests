@@ -5,8 +5,8 @@ import ./helpers {
   answer_like, for_each_question, play, play_with, practice_question, question_of, rounds_of,
   telling_question, with_every_key,
 }
-import ./hunches { Hunch }
 import ./picker
+import ./walkers { hunches, main_walkers }
 
 // The default size is the room that an 80 by 24 terminal leaves.
 fn frame_for(round: Round, verdict: Verdict, size: (Int, Int) = (78, 20)) -> Frame {
@@ -71,7 +71,7 @@ test "a map's remark speaks of a habit just if it was named and gave that answer
   )
   question = telling_question()
   round = Round { question, pointed: question.answer_of(habit) }
-  others = Walker.all[1..].filter(other => other != habit)
+  others = main_walkers[1..].filter(other => other != habit)
   expect remark_for(round, :habits([habit])) == words
   expect remark_for(round, :habits(others + [habit])) == words
   for verdict in [Verdict.habits(others), :accurate, :no_pattern] {
@@ -110,7 +110,7 @@ test "a whole game's pictures have home the way that their captions say, with an
   set_time_limit(120s)
   for seed in 0..100 {
     for round in with_every_key(play(seed, question => question.right_answer)) {
-      check_pictures(round, :habits([Walker.all[1 + seed % 3]]))
+      check_pictures(round, :habits([main_walkers[1 + seed % 3]]))
     }
   }
 }
@@ -236,7 +236,7 @@ fn has_one_scale_for(pictures: [Picture; 2], real: Route, seemed: Route) -> Bool
 test "both routes are drawn whole, at one scale, with the way home and no other line" {
   set_time_limit(120s)
   size = each((78, 20), (79, 20), (79, 46), (131, 39))
-  habit = each(Walker.all[1..])
+  habit = each(main_walkers[1..])
   for round in with_every_key(play(Int(habit), question => question.answer_of(habit))) {
     frame = frame_for(round, :habits([habit]), size)
     real = Walker.accurate.imagine(round.question.walk)
@@ -255,14 +255,14 @@ test "a right answer gets the same picture twice, whatever the screen's width" {
 
 test "each hunch has its own remark, which is only made if it was borne out" {
   (hunch, words) = each(
-    (Hunch.faces_first_leg, "✗ You seem to face as you set off."),
-    (Hunch.points_away, "✗ You seem to point away from home."),
-    (Hunch.feels_third, "✗ The turns seem cut to a third."),
-    (Hunch.feels_half, "✗ The turns seem cut by half."),
-    (Hunch.feels_five_sixths, "✗ The turns seem a sixth too small."),
-    (Hunch.adds_sixth, "✗ The turns seem a sixth too big."),
-    (Hunch.adds_third, "✗ The turns seem a third too big."),
-    (Hunch.adds_half, "✗ The turns seem half as big again."),
+    (Walker.faces_first_leg, "✗ You seem to face as you set off."),
+    (Walker.points_away, "✗ You seem to point away from home."),
+    (Walker.feels_third, "✗ The turns seem cut to a third."),
+    (Walker.feels_half, "✗ The turns seem cut by half."),
+    (Walker.feels_five_sixths, "✗ The turns seem a sixth too small."),
+    (Walker.adds_sixth, "✗ The turns seem a sixth too big."),
+    (Walker.adds_third, "✗ The turns seem a third too big."),
+    (Walker.adds_half, "✗ The turns seem half as big again."),
   )
   var rng = random.new(1)
   question = picker.next_test(hunch, rounds_of(1, "WWWWWWWWWW"), edit rng)
@@ -273,7 +273,7 @@ test "each hunch has its own remark, which is only made if it was borne out" {
 
 test "with a hunch, all sixteen pairs of pictures have home the way that their captions say" {
   set_time_limit(120s)
-  hunch = each(Hunch.all)
+  hunch = each(hunches)
   var rng = random.new(Int(hunch))
   for _ in 0..10 {
     played = play_with(
@@ -292,7 +292,7 @@ test "every route that's redrawn for a near miss has home the way that its capti
   for_each_question(question => {
     pointed = Direction.all[(question.right_answer.eighths() + step) % 8]
     round = Round { question, pointed }
-    if Walker.all.any(walker => round.is_predicted_by(walker)) { return }
+    if main_walkers.any(walker => round.is_predicted_by(walker)) { return }
     plain = Walker.accurate.imagine(question.walk).bent_toward(pointed)
     if reconstruct(round, :accurate).route != plain { check_pictures(round, :accurate) }
   })

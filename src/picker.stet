@@ -2,10 +2,9 @@
 // or after the first ten, one that tests the hunch.
 import random { Rng }
 import ./direction { Direction }
-import ./hunches { Hunch }
 import ./verdict { Round, matches, rounds_per_game }
 import ./walk { Leg, Turn, Walk, max_strides }
-import ./walkers { Question, Walker }
+import ./walkers { Hunch, MainWalker, Question, main_walkers }
 
 // The first walks have three legs, and the rest of the ten have four.
 const short_rounds = 6
@@ -27,7 +26,7 @@ const turns: List<Turn> = [-3, -2, -1, 1, 2, 3]
 pub fn next_question(played: [Round], edit rng: Rng) -> Question {
   claim is_good_pick(result, played)
 
-  beliefs = Walker.all.map(walker => belief(played, walker))
+  beliefs = main_walkers.map(walker => belief(played, walker))
   var best = draw_question(played, edit rng)
   for _ in 1..shortlist_size {
     rival = draw_question(played, edit rng)
@@ -91,7 +90,7 @@ fn draw_test(hunch: Hunch, played: [Round], edit rng: Rng) -> Question {
     answer = hunch.answer(question) else continue
     repeats = played[rounds_per_game..].count(round => hunch.answer(round.question) == answer)
     if repeats < max_same_hunch_answers
-        and Walker.all.all(walker => question.answer_of(walker) != answer)
+        and main_walkers.all(walker => question.answer_of(walker) != answer)
         and played.all(round => round.question.walk != question.walk) {
       return question
     }
@@ -104,7 +103,7 @@ pub spec fn is_good_test(question: Question, hunch: Hunch, played: [Round]) -> B
   answer = hunch.answer(question) else return false
   played.size >= 10
     and played[10..].count(round => hunch.answer(round.question) == answer) <= 1
-    and every walker in Walker.all { question.answer_of(walker) != answer }
+    and every walker in main_walkers { question.answer_of(walker) != answer }
     and has_shape_for(question.walk, 0)
     and every round in played { round.question.walk != question.walk }
 }
@@ -125,22 +124,22 @@ fn random_walk(leg_count: Size, edit rng: Rng) -> Walk {
 fn is_gentle(walk: Walk) -> Bool { walk.count(leg => leg.turn.abs() == 3) <= 1 }
 
 // The two walkers who have predicted the most answers.
-fn leaders(played: [Round]) -> (Walker, Walker) {
+fn leaders(played: [Round]) -> (MainWalker, MainWalker) {
   claim are_leaders(result.0, result.1, played)
 
-  ranked = Walker.all.sorted_by(walker => -matches(played, walker))
+  ranked = main_walkers.sorted_by(walker => -matches(played, walker))
   (ranked[0], ranked[1])
 }
 
-spec fn are_leaders(first: Walker, second: Walker, played: [Round]) -> Bool {
-  matches(played, second) <= matches(played, first) and every other in Walker.all {
+spec fn are_leaders(first: MainWalker, second: MainWalker, played: [Round]) -> Bool {
+  matches(played, second) <= matches(played, first) and every other in main_walkers {
     other == first or matches(played, other) <= matches(played, second)
   }
 }
 
 spec fn separates_leaders(question: Question, played: [Round]) -> Bool {
-  any first in Walker.all {
-    any second in Walker.all {
+  any first in main_walkers {
+    any second in main_walkers {
       are_leaders(first, second, played) and question.answer_of(first) != question.answer_of(second)
     }
   }
@@ -164,7 +163,7 @@ spec fn at_most_one_pair_agrees(question: Question) -> Bool {
     <= 1
 }
 
-spec fn agreements(question: Question, a: Walker, b: Walker) -> Int {
+spec fn agreements(question: Question, a: MainWalker, b: MainWalker) -> Int {
   if question.answer_of(a) == question.answer_of(b) { 1 } else { 0 }
 }
 
@@ -186,7 +185,7 @@ fn merit(question: Question, played: [Round], beliefs: [F64]) -> (Int, F64) {
 
 // How often each walker has already given the answer that they give to this question.
 fn repeats_of(question: Question, played: [Round]) -> List<Size> {
-  Walker.all.map(walker => played.count(round => {
+  main_walkers.map(walker => played.count(round => {
     round.question.answer_of(walker) == question.answer_of(walker)
   }))
 }
@@ -198,16 +197,16 @@ table chance_of_slip(steps: Int) -> F64 {
   else => 0.03
 }
 
-fn chance_of_answer(question: Question, walker: Walker, pointed: Direction) -> F64 {
+fn chance_of_answer(question: Question, walker: MainWalker, pointed: Direction) -> F64 {
   chance_of_slip(question.answer_of(walker).steps_to(pointed))
 }
 
 // The probability that the player is like this walker, given their answers so far.
-fn belief(played: [Round], walker: Walker) -> F64 {
-  likelihood(played, walker) / Walker.all.sum(other => likelihood(played, other))
+fn belief(played: [Round], walker: MainWalker) -> F64 {
+  likelihood(played, walker) / main_walkers.sum(other => likelihood(played, other))
 }
 
-fn likelihood(played: [Round], walker: Walker) -> F64 {
+fn likelihood(played: [Round], walker: MainWalker) -> F64 {
   var product = 1.0
   for round in played {
     product *= chance_of_answer(round.question, walker, round.pointed)
@@ -219,9 +218,9 @@ fn likelihood(played: [Round], walker: Walker) -> F64 {
 // The mutual information between the player's answer and which walker they're like.
 fn information(question: Question, beliefs: [F64]) -> F64 {
   Direction.all.sum(pointed => {
-    chances = Walker.all.map(walker => chance_of_answer(question, walker, pointed))
-    overall = Walker.all.sum(walker => beliefs[Int(walker)] * chances[Int(walker)])
-    Walker.all.sum(walker => {
+    chances = main_walkers.map(walker => chance_of_answer(question, walker, pointed))
+    overall = main_walkers.sum(walker => beliefs[Int(walker)] * chances[Int(walker)])
+    main_walkers.sum(walker => {
       chance = chances[Int(walker)]
       beliefs[Int(walker)] * chance * (chance / overall).ln()
     })
@@ -230,7 +229,12 @@ fn information(question: Question, beliefs: [F64]) -> F64 {
 
 // If a player answers the first two walks as one walker does, no other walker predicts both. The
 // first leaves at most one rival, so those two are then the leaders, and the second separates them.
-pub proof fn two_walks_rule_out(rival: Walker, walker: Walker, first: Round, second: Round) {
+pub proof fn two_walks_rule_out(
+  rival: MainWalker,
+  walker: MainWalker,
+  first: Round,
+  second: Round,
+) {
   require is_good_pick(first.question, []) and is_good_pick(second.question, [first])
   require first.is_predicted_by(walker) and second.is_predicted_by(walker) and rival != walker
   claim not (first.is_predicted_by(rival) and second.is_predicted_by(rival))

@@ -4,8 +4,9 @@ import sha256
 import ./helpers { for_each_walk, play, telling_question }
 import ./route { FeltLeg, Route }
 import ./verdict { Verdict, judge, rounds_per_game, rounds_with_test }
+import ./walkers { Walker, hunches }
 
-fn verdict_of(walker: Walker) -> Verdict {
+fn verdict_of(walker: MainWalker) -> Verdict {
   if walker == :accurate { :accurate } else { :habits([walker]) }
 }
 
@@ -32,7 +33,7 @@ fn unsteady_answer(question: Question, remembered: Size, share: F64, edit rng: R
   Direction.all[eighths.floor_mod(8)]
 }
 
-test "a player who always answers as one walker does is told so" (seed: Int, walker: Walker) {
+test "a player who always answers as one walker does is told so" (seed: Int, walker: MainWalker) {
   expect judge(play(seed, question => question.answer_of(walker))) == verdict_of(walker)
 }
 
@@ -67,7 +68,7 @@ test "a seed keeps giving the same walks for the same answers" {
   var walks = ""
   for seed in 0..100 {
     var rng = random.new(seed)
-    steady = play(seed, question => question.answer_of(Walker.all[seed % 4]))
+    steady = play(seed, question => question.answer_of(main_walkers[seed % 4]))
     for round in steady + play(seed, _ => Direction.all[rng.below(8)]) {
       for leg in round.question.walk { walks.add("{leg.turn} {leg.strides} ") }
     }
@@ -145,7 +146,7 @@ test "a walk that would let one key match a walker four times loses to one that 
   for _ in 0..200 {
     question = draw_question(played, edit rng)
     is_risky =
-      Walker.all.any(walker => question.answer_of(walker) == telling_question().answer_of(walker))
+      main_walkers.any(walker => question.answer_of(walker) == telling_question().answer_of(walker))
 
     // Here the risky walks say something, and the safe ones say nothing.
     if is_risky {
@@ -164,7 +165,7 @@ test "there are always walks left that split all four walkers" {
   for _ in 0..10_000 {
     walk = random_walk(leg_count, edit rng)
     question = Question.of(walk) else continue
-    answers = Set.of(Walker.all.map(walker => question.answer_of(walker)))
+    answers = Set.of(main_walkers.map(walker => question.answer_of(walker)))
     if is_gentle(walk) and answers.size == 4 { _ = found.push_unique(walk) }
   }
 
@@ -178,7 +179,7 @@ test "six new walks set a hunch apart from the four walkers" (seed: Int, hunch: 
     question = round.question
     answer = hunch.answer(question) else panic("the hunch is unsure")
     expect question.walk.size == 3 and question.walk.count(leg => leg.turn is -3 | 3) <= 1
-    expect Walker.all.all(walker => question.answer_of(walker) != answer)
+    expect main_walkers.all(walker => question.answer_of(walker) != answer)
     answers.push(answer)
   }
 
@@ -187,12 +188,12 @@ test "six new walks set a hunch apart from the four walkers" (seed: Int, hunch: 
 }
 
 test "every hunch has two walks left for each of three keys, whatever was played before" {
-  hunch = each(Hunch.all)
+  hunch = each(hunches)
   var walks_by_key = [0; 8]
   for_each_walk(3, walk => {
     question = Question.of(walk) else return
     answer = hunch.answer(question) else return
-    if is_gentle(walk) and Walker.all.all(walker => question.answer_of(walker) != answer) {
+    if is_gentle(walk) and main_walkers.all(walker => question.answer_of(walker) != answer) {
       walks_by_key[answer.eighths()] += 1
     }
   })
@@ -224,7 +225,7 @@ test "leaning on one key doesn't look like a habit after an early stop" {
 
 test "a player with a hunch's habit is told so in most games, even if they guess when unsure" {
   set_time_limit(120s)
-  hunch = each(Hunch.all)
+  hunch = each(hunches)
   var rng = random.new(1), found = 0
   for seed in 0..20 {
     played =

@@ -1,27 +1,16 @@
 // The screen that gives the verdict, and the scores behind it.
 import extra/term_ui as ui
 import extra/tui { Run, Style }
-import ./hunches { Hunch }
-import ./verdict { Round, Trial, Verdict, hunch_matches, judge, matches, rounds_per_game }
-import ./walkers { Walker }
+import ./verdict { Round, Trial, Verdict, judge, matches, rounds_per_game }
+import ./walkers { Hunch, Walker, main_walkers }
 
 const muted = Style { dim: true }
 
 table description(walker: Walker) -> Str {
-  :accurate     => "navigates accurately"
-  :underturning => "underestimates turns"
-  :forgetful    => "forgets early legs"
-  :mirrored     => "confuses left and right"
-}
-
-table explanation(walker: Walker) -> Str {
-  :accurate     => "No habit below explains your answers better than the true routes do."
-  :underturning => "Each turn feels smaller than it is, so the walk seems straighter."
-  :forgetful    => "The last two legs stay in mind, and the start of the walk fades."
-  :mirrored     => "The walk keeps its shape, but is flipped as if in a mirror."
-}
-
-table hunch_description(hunch: Hunch) -> Str {
+  :accurate          => "navigates accurately"
+  :underturning      => "underestimates turns"
+  :forgetful         => "forgets early legs"
+  :mirrored          => "confuses left and right"
   :faces_first_leg   => "still faces the way they set off"
   :points_away       => "points away from home"
   :feels_third       => "feels a third of each turn"
@@ -32,7 +21,11 @@ table hunch_description(hunch: Hunch) -> Str {
   :adds_half         => "adds half to each turn"
 }
 
-table hunch_explanation(hunch: Hunch) -> Str {
+table explanation(walker: Walker) -> Str {
+  :accurate          => "No habit below explains your answers better than the true routes do."
+  :underturning      => "Each turn feels smaller than it is, so the walk seems straighter."
+  :forgetful         => "The last two legs stay in mind, and the start of the walk fades."
+  :mirrored          => "The walk keeps its shape, but is flipped as if in a mirror."
   :faces_first_leg   => "You know where home is, but point as if facing along the first leg."
   :points_away       => "You find the line to home, but point the opposite way along it."
   :feels_third       => "A turn of 90° feels like 30°, so the walk seems nearly straight."
@@ -68,7 +61,7 @@ pub fn show(rounds: [Round]) {
   )
   ui.column(() => {
     ui.text(headline(result), style: Style { color: :yellow, bold: true }, align: :center)
-    for line in details(result, rounds) { ui.text(line, align: :center) }
+    for line in details(result, rounds, trial) { ui.text(line, align: :center) }
   })
 
   ui.column(() => {
@@ -86,33 +79,23 @@ pub fn show(rounds: [Round]) {
 }
 
 fn headline(result: Verdict) -> Text {
-  match result {
-    :habits(named) => "You point like someone who {named.map(description).join(", or who ")}."
-    :hunch(hunch) => "You point like someone who {hunch_description(hunch)}."
-    :accurate => "You point like someone who {description(:accurate)}."
-    :no_pattern => "You have a sense of direction all your own."
-  }
+  if result == :no_pattern { return "You have a sense of direction all your own." }
+  "You point like someone who {result.walkers().map(description).join(", or who ")}."
+}
+
+fn details(result: Verdict, rounds: [Round], trial: Trial?) -> List<Str> {
+  if result is :habits(_) | :hunch(_) { return result.walkers().map(explanation) }
+  is_hunch_ahead =
+    trial is some(failed) and matches(rounds, failed.hunch) > matches(rounds, :accurate)
+  [why_no_habit(result == :accurate, trial is not none, is_hunch_ahead)]
 }
 
 // These speak only of the rows that are shown, since a walker who has none may fit better.
-fn details(result: Verdict, rounds: [Round]) -> List<Str> {
-  match result {
-    :habits(named) => named.map(explanation)
-    :hunch(hunch) => [hunch_explanation(hunch)]
-    :accurate if hunch_outscores_accuracy(rounds) => [
-      "Only our hunch explains your answers better, and it failed its test.",
-    ]
-    :accurate => [explanation(:accurate)]
-    :no_pattern if Trial.of(rounds) is not none => [
-      "Our hunch failed its test, and no other walker below fits you well enough.",
-    ]
-    :no_pattern => ["No walker below matched you often enough to rule out luck."]
-  }
-}
-
-fn hunch_outscores_accuracy(rounds: [Round]) -> Bool {
-  trial = Trial.of(rounds) else return false
-  hunch_matches(rounds, trial.hunch) > matches(rounds, :accurate)
+table why_no_habit(is_accurate: Bool, has_hunch_row: Bool, is_hunch_ahead: Bool) -> Str {
+  true  | _     | true  => "Only our hunch explains your answers better, and it failed its test."
+  true  | _     | false => explanation(:accurate)
+  false | true  | _     => "Our hunch failed its test, and no other walker below fits you well enough."
+  false | false | _     => "No walker below matched you often enough to rule out luck."
 }
 
 fn outcome(trial: Trial) -> Text {
@@ -122,21 +105,15 @@ fn outcome(trial: Trial) -> Text {
 
 fn show_scores(rounds: [Round], tested: Hunch?) {
   width = if tested is none { 25 } else { 34 }  // The longest description, and a gap.
-  for walker in Walker.all {
-    style = Style { color: if walker == :accurate { :cyan } else { :yellow } }
-    marks = rounds.map(round => round.is_predicted_by(walker))
-    show_score(description(walker).pad_end(width), marks, style)
-  }
-
-  if tested is some(hunch) {
-    marks = rounds.map(round => round.fits(hunch))
-    show_score(hunch_description(hunch).pad_end(width), marks, Style { color: :yellow })
-  }
+  for walker in main_walkers { show_score(walker, rounds, width) }
+  if tested is some(hunch) { show_score(hunch, rounds, width) }
 }
 
 // There's a mark for each walk, which is filled if the walker gave the player's answer.
-fn show_score(label: Str, marks: [Bool], style: Style) {
-  var runs: List<Run> = [Run { text: label }]
+fn show_score(walker: Walker, rounds: [Round], label_width: Size) {
+  style = Style { color: if walker == :accurate { :cyan } else { :yellow } }
+  marks = rounds.map(round => round.is_predicted_by(walker))
+  var runs: List<Run> = [Run { text: description(walker).pad_end(label_width) }]
   for at, is_filled in marks {
     if at == rounds_per_game { runs.push(Run { text: "│ ", style: muted }) }
     runs.push(if is_filled { Run { text: "● ", style } } else { Run { text: "· ", style: muted } })

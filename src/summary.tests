@@ -1,6 +1,7 @@
 import random
 import ./direction { Direction }
 import ./helpers { answer_like, play_with, question_of, rounds_of, telling_question }
+import ./walkers { hunches }
 
 // A round for each initial, which is answered as `answer_like` says.
 fn rounds_like(initials: Str) -> List<Round> {
@@ -209,12 +210,12 @@ fn mixed_game(seed: Int, habit: Hunch) -> List<Round> {
 fn scores_covered_by(line: Str, rows: [Int], rounds: [Round]) -> List<Int> {
   if line.contains("hunch") { return rows[..4] }
   if line.contains("below") { return rows }
-  rows + Hunch.all.map(hunch => hunch_matches(rounds, hunch))
+  rows + hunches.map(hunch => matches(rounds, hunch))
 }
 
 test "a line that says that nobody fits is true of every walker whom it speaks for" {
   set_time_limit(120s)
-  habit = each(Hunch.all)
+  habit = each(hunches)
   for seed in 0..40 {
     game = mixed_game(seed, habit)
     for done in 5..=game.size {

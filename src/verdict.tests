@@ -5,7 +5,7 @@ fn verdict_for(accurate: Size, underturning: Size, forgetful: Size, mirrored: Si
   question = telling_question()
   var rounds = List<Round>()
   for at, count in [accurate, underturning, forgetful, mirrored] {
-    rounds.grow_by(count, Round { question, pointed: question.answer_of(Walker.all[at]) })
+    rounds.grow_by(count, Round { question, pointed: question.answer_of(main_walkers[at]) })
   }
 
   rounds.grow_to(rounds_per_game, Round { question, pointed: :ahead })
@@ -38,23 +38,23 @@ test "a few lucky matches aren't a habit" {
 
 test "the hunch is the best of the eight, if it predicts four answers and beats the four walkers" {
   (seed, keys, hunch, score) = each(
-    (7, "ZXZCCXCXCX", Hunch.faces_first_leg, 10),
-    (7, "XXXXXXXXXX", Hunch.faces_first_leg, 4),
-    (1, "CCZXADAACZ", Hunch.feels_half, 9),
+    (7, "ZXZCCXCXCX", Walker.faces_first_leg, 10),
+    (7, "XXXXXXXXXX", Walker.faces_first_leg, 4),
+    (1, "CCZXADAACZ", Walker.feels_half, 9),
   )
   rounds = rounds_of(seed, keys)
-  expect hunch_from(rounds) == hunch and hunch_matches(rounds, hunch) == score
+  expect hunch_from(rounds) == hunch and matches(rounds, hunch) == score
   expect hunch_from(rounds[..9]) is none
 }
 
 test "a walker who's unsure predicts no answer" {
   question = rounds_of(1, "CC")[1].question
-  expect not Round { question, pointed: each(Direction.all) }.fits(:feels_half)
+  expect not Round { question, pointed: each(Direction.all) }.is_predicted_by(:feels_half)
 }
 
 test "of hunches that tie, the earliest is chosen" {
   rounds = rounds_of(2, "DZCZCAXDZC")
-  expect hunch_matches(rounds, :adds_sixth) == 6 and hunch_matches(rounds, :adds_third) == 6
+  expect matches(rounds, :adds_sixth) == 6 and matches(rounds, :adds_third) == 6
   expect hunch_from(rounds) == :adds_sixth
 }
 
@@ -62,8 +62,8 @@ test "there's no hunch if the best only equals one of the four, or predicts thre
   (seed, keys, scores, best) =
     each((4, "EQQADDZZXC", [5, 0, 1, 2], 5), (2, "WEEZDXXCWD", [0, 1, 1, 1], 3))
   rounds = rounds_of(seed, keys)
-  expect Walker.all.map(walker => matches(rounds, walker)) == scores
-  expect Hunch.all.map(hunch => hunch_matches(rounds, hunch)).max() == best
+  expect main_walkers.map(walker => matches(rounds, walker)) == scores
+  expect hunches.map(hunch => matches(rounds, hunch)).max() == best
   expect hunch_from(rounds) is none
 }
 

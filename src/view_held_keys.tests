@@ -4,8 +4,8 @@ import ./visit {
   Place, Visit, ctrl_c, ctrl_q, escape, letters, offered_visit, pace, ready_visit, stoppable_visit,
   visit_at, words_on,
 }
-import ./walkers { Question }
 import ./walk
+import ./walkers { Question }
 
 const let_go = "Let go of the key for a moment."
 

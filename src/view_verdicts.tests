@@ -1,6 +1,5 @@
 // The verdict that a whole game leads to: after ten walks, after sixteen, and after an early stop.
 import ./direction { Direction }
-import ./hunches { Hunch }
 import ./verdict
 import ./visit { left_arrow, letters, marks_on, offered_visit, ready_visit, scores_on }
 import ./walkers { Walker }
@@ -75,14 +74,14 @@ test "the line below the verdict fits the rows, whether the offer is accepted or
 
 test "each hunch can be named, and is explained" {
   (hunch, words, explanation) = each(
-    (Hunch.faces_first_leg, "still faces the way they set off", "facing along the first leg."),
-    (Hunch.points_away, "points away from home", "point the opposite way"),
-    (Hunch.feels_third, "feels a third of each turn", "90° feels like 30°"),
-    (Hunch.feels_half, "feels half of each turn", "90° feels like 45°"),
-    (Hunch.feels_five_sixths, "feels five sixths of each turn", "90° feels like 75°"),
-    (Hunch.adds_sixth, "adds a sixth to each turn", "90° feels like 105°"),
-    (Hunch.adds_third, "adds a third to each turn", "90° feels like 120°"),
-    (Hunch.adds_half, "adds half to each turn", "90° feels like 135°"),
+    (Walker.faces_first_leg, "still faces the way they set off", "facing along the first leg."),
+    (Walker.points_away, "points away from home", "point the opposite way"),
+    (Walker.feels_third, "feels a third of each turn", "90° feels like 30°"),
+    (Walker.feels_half, "feels half of each turn", "90° feels like 45°"),
+    (Walker.feels_five_sixths, "feels five sixths of each turn", "90° feels like 75°"),
+    (Walker.adds_sixth, "adds a sixth to each turn", "90° feels like 105°"),
+    (Walker.adds_third, "adds a third to each turn", "90° feels like 120°"),
+    (Walker.adds_half, "adds half to each turn", "90° feels like 135°"),
   )
   var visit = ready_visit()
   for _ in 0..16 {
@@ -193,7 +192,7 @@ test "one key that matches a walker on seven of fourteen walks earns no habit" {
 test "nothing speaks of a hunch whose test was cut short, however well it did" {
   var visit = offered_visit()
   _ = visit.answer("ZXXQ")
-  expect verdict.hunch_matches(visit.game.rounds[10..], :faces_first_leg) == 4
+  expect verdict.matches(visit.game.rounds[10..], :faces_first_leg) == 4
   screen = visit.press("KY")
   expect screen.contains("You pointed home on 0 of 14 walks.") and scores_on(screen) == [0, 2, 1, 1]
   expect screen.contains("all your own") and not screen.contains("hunch")

@@ -3,10 +3,9 @@
 import extra/term_ui as ui
 import ./game { Game }
 import ./helpers { answer_like }
-import ./hunches { Hunch }
 import ./verdict
 import ./view
-import ./walkers { Question, Walker }
+import ./walkers { Hunch, MainWalker, Question }
 
 pub const pace = 2s
 pub const escape = "\x1b"
@@ -59,7 +58,7 @@ pub fn Visit.answer(edit self, keys: Str) -> Text {
   @screen()
 }
 
-pub fn Visit.play_like(edit self, walker: Walker) -> Text {
+pub fn Visit.play_like(edit self, walker: MainWalker) -> Text {
   for _ in 0..verdict.rounds_per_game {
     question = @watch()
     _ = @press(letters[question.answer_of(walker).eighths()])

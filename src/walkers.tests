@@ -1,5 +1,4 @@
 import ./helpers { for_each_walk, telling_question, walk_of }
-import ./hunches { Hunch }
 import ./route { Point }
 
 fn is_near(point: Point, right: F64, ahead: F64) -> Bool {
@@ -17,7 +16,7 @@ test "each walker imagines home in a different place" {
 }
 
 test "a question has each walker's answer" {
-  answers = Walker.all.map(walker => telling_question().answer_of(walker))
+  answers = main_walkers.map(walker => telling_question().answer_of(walker))
   expect answers == [:right, :behind_right, :behind, :left]
 }
 
@@ -43,14 +42,18 @@ fn Sketch.of(walk: Walk, walker: Walker) -> Sketch {
     :underturning => Sketch.of_legs(walk, 30.0)
     :forgetful => Sketch.of_legs(walk[walk.size - 2..], 45.0)
     :mirrored => Sketch.of_legs(walk, -45.0)
+    :faces_first_leg => Sketch { ..Sketch.of_legs(walk, 45.0), heading: 0.0 }
+    :points_away => {
+      real = Sketch.of_legs(walk, 45.0)
+      Sketch { ..real, heading: real.heading + 180.0.to_radians() }
+    }
+    :feels_third => Sketch.of_legs(walk, 15.0)
+    :feels_half => Sketch.of_legs(walk, 22.5)
+    :feels_five_sixths => Sketch.of_legs(walk, 37.5)
+    :adds_sixth => Sketch.of_legs(walk, 52.5)
+    :adds_third => Sketch.of_legs(walk, 60.0)
+    :adds_half => Sketch.of_legs(walk, 67.5)
   }
-}
-
-fn Sketch.of_hunch(walk: Walk, hunch: Hunch) -> Sketch {
-  var sketch = Sketch.of_legs(walk, [45.0, 45.0, 15.0, 22.5, 37.5, 52.5, 60.0, 67.5][Int(hunch)])
-  if hunch == :faces_first_leg { sketch.heading = 0.0 }
-  if hunch == :points_away { sketch.heading += 180.0.to_radians() }
-  sketch
 }
 
 // Each 45° of a turn is felt as so many degrees.
@@ -96,16 +99,16 @@ fn Sketch.check_route(self, route: Route) {
 
 test "on every walk, each walker imagines the route that the model sketches" {
   set_time_limit(120s)
-  walker = each(Walker.all)
+  walker = each(main_walkers)
   for_each_walk(each(2, 3, 4), walk => Sketch.of(walk, walker).check_route(walker.imagine(walk)))
 }
 
 test "a walk is a question just if all four walkers are sure, and it has the model's answers" {
   set_time_limit(120s)
   for_each_walk(each(2, 3, 4), walk => {
-    modeled = Walker.all.filter_map(walker => Sketch.of(walk, walker).answer())
+    modeled = main_walkers.filter_map(walker => Sketch.of(walk, walker).answer())
     if Question.of(walk) is some(question) {
-      expect Walker.all.map(walker => question.answer_of(walker)) == modeled
+      expect main_walkers.map(walker => question.answer_of(walker)) == modeled
     } else {
       expect modeled.size < 4 or home.direction_after(walk) is none
     }
@@ -116,13 +119,13 @@ test "on every question, each hunch has the model's route and answer, or is unsu
   set_time_limit(120s)
   for_each_walk(each(3, 4), walk => {
     question = Question.of(walk) else return
-    for hunch in Hunch.all {
-      sketch = Sketch.of_hunch(walk, hunch)
+    for hunch in hunches {
+      sketch = Sketch.of(walk, hunch)
       sketch.check_route(hunch.imagine(walk))
       expect hunch.answer(question) == sketch.answer()
     }
 
-    expect Hunch.faces_first_leg.answer(question) is not none
-    expect Hunch.points_away.answer(question)?.steps_to(question.right_answer) == 4
+    expect Walker.faces_first_leg.answer(question) is not none
+    expect Walker.points_away.answer(question)?.steps_to(question.right_answer) == 4
   })
 }
