@@ -4,7 +4,7 @@ import ./direction { Direction }
 import ./walk { Leg, Walk, max_strides }
 
 // Home has to be at least this many strides away, in the direction of the answer.
-const min_distance = 2
+const min_fair_distance = 2
 
 // It can be one stride to the side for every four in that direction. That's about 14°, and the
 // boundary with the next answer is at 22.5°.
@@ -76,7 +76,7 @@ fn Offset.lies_toward(self, answer: Direction) -> Bool {
   home = @after_turn(answer.eighths())
   ahead = Length { whole: home.ahead, diagonals: home.ahead_right - home.behind_right }
   right = Length { whole: home.right, diagonals: home.ahead_right + home.behind_right }
-  ahead.is_at_least(Length { whole: min_distance, diagonals: 0 })
+  ahead.is_at_least(Length { whole: min_fair_distance, diagonals: 0 })
     and ahead.is_at_least(right.times(min_slope))
     and ahead.is_at_least(right.times(-min_slope))
 }

@@ -1,5 +1,5 @@
 // Works out the route that a player seemed to have in mind, from the key that they pressed.
-import ./near_miss
+import ./bending { bend_to_fit }
 import ./route { Route }
 import ./verdict { Round, Verdict }
 import ./walkers { Walker, main_walkers }
@@ -29,13 +29,7 @@ pub fn reconstruct(round: Round, verdict: Verdict) -> Imagined {
   nearest = routes.min_by(route => route.nearest_way().steps_to(round.pointed))
     else panic("the accurate walker is always in the list")
 
-  // Someone who still faces the way they set off imagines the true route too, if its turns cancel.
-  is_near_miss = round.pointed.steps_to(round.question.right_answer) == 1
-  if is_near_miss and nearest.is_same_as(Walker.accurate.imagine(walk)) {
-    return Imagined { route: near_miss.bend(nearest, round.pointed), like: none }
-  }
-
-  Imagined { route: nearest.bent_toward(round.pointed), like: none }
+  Imagined { route: bend_to_fit(nearest, round), like: none }
 }
 
 spec fn names(verdict: Verdict, walker: Walker) -> Bool {

@@ -1,6 +1,7 @@
 import codec
 import random
 import sha256
+import ./bending { bend_last_turn }
 import ./helpers {
   answer_like, for_each_question, play, play_with, practice_question, question_of, rounds_of,
   telling_question, with_every_key,
@@ -293,7 +294,7 @@ test "every route that's redrawn for a near miss has home the way that its capti
     pointed = Direction.all[(question.right_answer.eighths() + step) % 8]
     round = Round { question, pointed }
     if main_walkers.any(walker => round.is_predicted_by(walker)) { return }
-    plain = Walker.accurate.imagine(question.walk).bent_toward(pointed)
+    plain = bend_last_turn(Walker.accurate.imagine(question.walk), pointed)
     if reconstruct(round, :accurate).route != plain { check_pictures(round, :accurate) }
   })
 }

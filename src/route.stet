@@ -4,8 +4,8 @@ import ./direction { Direction }
 
 // An imaginary walker only commits to an answer if home seems this far off, and this close to one
 // of the eight directions. Otherwise a person with the same habit could go either way.
-const min_distance = 1.5
-const max_degrees_off = 19.0
+const min_sure_distance = 1.5
+const max_sure_degrees_off = 19.0
 
 // In strides.
 pub data Point { right: F64 = 0.0, ahead: F64 = 0.0 }
@@ -90,44 +90,16 @@ pub fn Route.turned(self, eighths: Int) -> Route {
 // Returns the answer of someone who believes in this route, or none if they'd be unsure.
 pub fn Route.way_home(self) -> Direction? {
   home = @home()
-  if home.distance() < min_distance { return none }
-  Direction.all.first_where(way => degrees_apart(way.degrees(), home.degrees()) <= max_degrees_off)
+  if home.distance() < min_sure_distance { return none }
+  Direction.all.first_where(
+    way => degrees_apart(way.degrees(), home.degrees()) <= max_sure_degrees_off
+  )
 }
 
 // Returns the key that's nearest to home's bearing, however near a boundary that is.
 pub fn Route.nearest_way(self) -> Direction {
   bearing = @home().degrees()
   Direction.all.min_by(way => degrees_apart(way.degrees(), bearing)) else panic("there are eight")
-}
-
-// Returns this route as if its last turn had been misjudged, so that home lies just that way. The
-// earlier legs swing round the last corner and keep their shape. If home can't get there by that
-// alone, each of them makes up an equal share of the gap.
-pub fn Route.bent_toward(self, way: Direction) -> Route {
-  require @corners.size >= 3
-
-  pivot = @corners[1]
-  arm = @home().minus(pivot)
-  new_arm = point_toward(way, pivot, arm.distance()).minus(pivot)
-  swing = new_arm.degrees() - arm.degrees()
-  shortfall = Point.at(new_arm.distance() - arm.distance(), new_arm.degrees())
-  legs = @corners.size - 2
-  earlier = List.filled_by(legs, at => {
-    offset = @corners[at + 2].minus(pivot)
-    swung = pivot.plus(Point.at(offset.distance(), offset.degrees() + swing))
-    swung.plus(shortfall.times(F64(at + 1) / F64(legs)))
-  })
-
-  Route { corners: @corners[..2] + earlier }
-}
-
-// Returns a point that's clearly that way from the origin, and `radius` from `center` if it can be.
-fn point_toward(way: Direction, center: Point, radius: F64) -> Point {
-  // Here `ahead` is measured along `way`, and `right` across it.
-  seen = Point.at(center.distance(), center.degrees() - way.degrees())
-  spare = radius * radius - seen.right * seen.right
-  distance = seen.ahead + if spare > 0.0 { spare.sqrt() } else { 0.0 }
-  Point.at(max(distance, min_distance + 0.5), way.degrees())
 }
 
 // Returns the same angle, from -180° to 180°.
