@@ -6,8 +6,10 @@ import ./verdict { Round, matches, rounds_per_game }
 import ./walk { Leg, Turn, Walk, max_strides }
 import ./walkers { Hunch, MainWalker, Question, main_walkers }
 
-// The first walks have three legs, and the rest of the ten have four.
+// The first six walks are short and the next four are long. A trial's are short again.
 const short_rounds = 6
+const short_legs = 3
+const long_legs = 4
 
 // The best of this many walks is asked. With far more, every game would get much the same ones.
 const shortlist_size = 60
@@ -41,7 +43,7 @@ pub fn next_question(played: [Round], edit rng: Rng) -> Question {
 pub spec fn is_good_pick(question: Question, played: [Round]) -> Bool {
   separates_leaders(question, played)
     and at_most_one_pair_agrees(question)
-    and has_shape_for(question.walk, played.size)
+    and has_shape(question.walk, if played.size < 6 { 3 } else { 4 })
     and every round in played { round.question.walk != question.walk }
 }
 
@@ -50,18 +52,11 @@ pub spec fn is_good_pick(question: Question, played: [Round]) -> Bool {
 fn draw_question(played: [Round], edit rng: Rng) -> Question {
   claim is_good_pick(result, played)
 
-  leg_count = if played.size < short_rounds { 3 } else { 4 }
+  leg_count = if played.size < short_rounds { short_legs } else { long_legs }
   (first, second) = leaders(played)
-  loop {
-    walk = random_walk(leg_count, edit rng)
-    if not is_gentle(walk) { continue }
-    question = Question.of(walk) else continue
-    if question.answer_of(first) != question.answer_of(second)
-        and splits_three_ways(question)
-        and played.all(round => round.question.walk != question.walk) {
-      return question
-    }
-  }
+  draw_until(leg_count, played, edit rng, question => {
+    question.answer_of(first) != question.answer_of(second) and splits_three_ways(question)
+  })
 }
 
 pub fn next_test(hunch: Hunch, played: [Round], edit rng: Rng) -> Question {
@@ -83,29 +78,40 @@ fn draw_test(hunch: Hunch, played: [Round], edit rng: Rng) -> Question {
   require played.size >= rounds_per_game
   claim is_good_test(result, hunch, played)
 
-  loop {
-    walk = random_walk(3, edit rng)
-    if not is_gentle(walk) { continue }
-    question = Question.of(walk) else continue
-    answer = hunch.answer(question) else continue
+  draw_until(short_legs, played, edit rng, question => {
+    answer = hunch.answer(question) else return false
     repeats = played[rounds_per_game..].count(round => hunch.answer(round.question) == answer)
-    if repeats < max_same_hunch_answers
-        and main_walkers.all(walker => question.answer_of(walker) != answer)
-        and played.all(round => round.question.walk != question.walk) {
-      return question
-    }
-  }
+    repeats < max_same_hunch_answers
+      and main_walkers.all(walker => question.answer_of(walker) != answer)
+  })
 }
 
 // The hunch is sure of an answer that none of the four gives, and that it has given at most once
-// since the tenth walk. The walk hasn't been asked before, and has the shape of a game's first.
+// since the tenth walk. The walk hasn't been asked before, and has three legs.
 pub spec fn is_good_test(question: Question, hunch: Hunch, played: [Round]) -> Bool {
   answer = hunch.answer(question) else return false
   played.size >= 10
     and played[10..].count(round => hunch.answer(round.question) == answer) <= 1
     and every walker in main_walkers { question.answer_of(walker) != answer }
-    and has_shape_for(question.walk, 0)
+    and has_shape(question.walk, 3)
     and every round in played { round.question.walk != question.walk }
+}
+
+// Draws walks of so many legs until one is fair to ask, is wanted and hasn't been played.
+fn draw_until(
+  leg_count: Size,
+  played: [Round],
+  edit rng: Rng,
+  is_wanted: fn(Question) -> Bool,
+) -> Question {
+  loop {
+    walk = random_walk(leg_count, edit rng)
+    if not is_gentle(walk) { continue }
+    question = Question.of(walk) else continue
+    if is_wanted(question) and played.all(round => round.question.walk != question.walk) {
+      return question
+    }
+  }
 }
 
 fn random_walk(leg_count: Size, edit rng: Rng) -> Walk {
@@ -167,10 +173,9 @@ spec fn agreements(question: Question, a: MainWalker, b: MainWalker) -> Int {
   if question.answer_of(a) == question.answer_of(b) { 1 } else { 0 }
 }
 
-// The first six walks have three legs, and the rest have four. Every leg but the first begins with
-// a turn, and at most one turn is of 135°.
-spec fn has_shape_for(legs: [Leg], rounds_played: Int) -> Bool {
-  legs.size == (if rounds_played < 6 { 3 } else { 4 })
+// Every leg but the first begins with a turn, and at most one turn is of 135°.
+spec fn has_shape(legs: [Leg], leg_count: Int) -> Bool {
+  legs.size == leg_count
     and legs.count(leg => leg.turn == 3 or leg.turn == -3) <= 1
     and every at, leg in legs { (leg.turn == 0) == (at == 0) }
 }
