@@ -3,7 +3,7 @@ import random { Rng }
 import ./direction { Direction }
 import ./held_keys { CommandKey, HeldKeys, Press }
 import ./picker
-import ./verdict { Round, hunch_from, rounds_per_game, rounds_with_test }
+import ./verdict { Round, hunch_from, usual_rounds, rounds_with_trial }
 import ./walk { Leg }
 import ./walkers { Hunch, MainWalker, Question, main_walkers }
 
@@ -88,7 +88,7 @@ pub spec fn Stage.is_over(self) -> Bool { self is :summary | :reviewing(_) }
 
 spec fn is_well_picked(question: Question, played: [Round]) -> Bool {
   if played.size < 10 { return picker.is_good_pick(question, played) }
-  hunch_from(played) is some(hunch) and picker.is_good_test(question, hunch, played)
+  hunch_from(played) is some(hunch) and picker.is_good_trial_pick(question, hunch, played)
 }
 
 spec fn may_follow(stage: Stage, before: Stage) -> Bool {
@@ -137,7 +137,7 @@ fn pick(played: [Round], edit rng: Rng) -> Question {
   claim if played.size < 10 or hunch_from(played) is not none { is_well_picked(result, played) }
 
   hunch = hunch_from(played) else return picker.next_question(played, edit rng)
-  picker.next_test(hunch, played, edit rng)
+  picker.next_trial_question(hunch, played, edit rng)
 }
 
 pub fn Game.skip_offer(edit self) {
@@ -263,15 +263,15 @@ pub fn Game.point(edit self, pointed: Direction, now: Duration) {
 }
 
 fn stage_after(played: [Round]) -> Stage {
-  if played.size == rounds_with_test { return :summary }
-  if played.size != rounds_per_game { return :resting }
+  if played.size == rounds_with_trial { return :summary }
+  if played.size != usual_rounds { return :resting }
   if hunch_from(played) is none { :summary } else { :offer }
 }
 
 // How many walks count in this game, as things stand. It's ten until an offer has been accepted.
 pub fn Game.total_rounds(self) -> Size {
   begun = @rounds.size + if @stage is :watching(_, _) | :pointing(_) { 1 } else { 0 }
-  if begun > rounds_per_game { rounds_with_test } else { rounds_per_game }
+  if begun > usual_rounds { rounds_with_trial } else { usual_rounds }
 }
 
 pub fn Game.ask(edit self, prompt: Prompt) {
@@ -340,9 +340,9 @@ pub proof fn steady_player_is_told_so(game: Game, walker: MainWalker) {
 }
 
 // All six walks are picked to test the same hunch, which is the one from the first ten answers.
-pub proof fn walk_tests_the_hunch(game: Game, hunch: Hunch, at: Size) {
+pub proof fn trial_keeps_its_hunch(game: Game, hunch: Hunch, at: Size) {
   require 10 <= at < game.rounds.size and hunch_from(game.rounds[..10]) == hunch
-  claim picker.is_good_test(game.rounds[at].question, hunch, game.rounds[..at])
+  claim picker.is_good_trial_pick(game.rounds[at].question, hunch, game.rounds[..at])
 
   prove hunch_from(game.rounds[..at]) == hunch
 }
@@ -360,7 +360,7 @@ pub proof fn named_hunch_fits_best(game: Game, hunch: Hunch, walker: MainWalker)
   prove every at in 0..6 {
     not (six[at].is_predicted_by(hunch) and six[at].is_predicted_by(walker))
   } by {
-    walk_tests_the_hunch(game, hunch, 10 + at)
+    trial_keeps_its_hunch(game, hunch, 10 + at)
   }
 
   prove verdict.matches(six, hunch) + verdict.matches(six, walker) <= 6

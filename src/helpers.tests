@@ -33,8 +33,8 @@ pub fn play_with(
     question = if played.size < 10 {
       picker.next_question(played, edit rng)
     } else {
-      tested = hunch else hunch_from(played) else break
-      picker.next_test(tested, played, edit rng)
+      on_trial = hunch else hunch_from(played) else break
+      picker.next_trial_question(on_trial, played, edit rng)
     }
 
     pointed = answer(question, played, edit rng)

@@ -266,7 +266,7 @@ test "each hunch has its own remark, which is only made if it was borne out" {
     (Walker.adds_half, "✗ The turns seem half as big again."),
   )
   var rng = random.new(1)
-  question = picker.next_test(hunch, rounds_of(1, "WWWWWWWWWW"), edit rng)
+  question = picker.next_trial_question(hunch, rounds_of(1, "WWWWWWWWWW"), edit rng)
   round = Round { question, pointed: answer_like('h', question, hunch) }
   expect remark_for(round, :hunch(hunch)) == words
   expect remark_for(round, :no_pattern) == "✗ This route would fit your answer."

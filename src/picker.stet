@@ -1,8 +1,8 @@
 // Picks the next walk: one whose answer should say the most about which walker the player is like,
-// or after the first ten, one that tests the hunch.
+// or after the first ten, one for the hunch's trial.
 import random { Rng }
 import ./direction { Direction }
-import ./verdict { Round, matches, rounds_per_game }
+import ./verdict { Round, matches, usual_rounds }
 import ./walk { Leg, Turn, Walk, max_strides }
 import ./walkers { Hunch, MainWalker, Question, main_walkers }
 
@@ -21,7 +21,7 @@ const max_same_answers = 3
 const max_same_hunch_answers = 2
 
 // If they can, the six also avoid letting one key match any of the four on half of the sixteen.
-const max_same_answers_with_test = 7
+const max_same_answers_with_trial = 7
 
 const turns: List<Turn> = [-3, -2, -1, 1, 2, 3]
 
@@ -59,14 +59,14 @@ fn draw_question(played: [Round], edit rng: Rng) -> Question {
   })
 }
 
-pub fn next_test(hunch: Hunch, played: [Round], edit rng: Rng) -> Question {
-  require played.size >= rounds_per_game
-  claim is_good_test(result, hunch, played)
+pub fn next_trial_question(hunch: Hunch, played: [Round], edit rng: Rng) -> Question {
+  require played.size >= usual_rounds
+  claim is_good_trial_pick(result, hunch, played)
 
-  var question = draw_test(hunch, played, edit rng)
+  var question = draw_trial_question(hunch, played, edit rng)
   for _ in 1..shortlist_size {
-    if repeats_of(question, played).all(times => times < max_same_answers_with_test) { break }
-    question = draw_test(hunch, played, edit rng)
+    if repeats_of(question, played).all(times => times < max_same_answers_with_trial) { break }
+    question = draw_trial_question(hunch, played, edit rng)
   }
 
   question
@@ -74,13 +74,13 @@ pub fn next_test(hunch: Hunch, played: [Round], edit rng: Rng) -> Question {
 
 // Every hunch has enough such walks for three keys or more, whichever were played, so one always
 // fits. Some have just three keys, so there's no room for a stricter rule.
-fn draw_test(hunch: Hunch, played: [Round], edit rng: Rng) -> Question {
-  require played.size >= rounds_per_game
-  claim is_good_test(result, hunch, played)
+fn draw_trial_question(hunch: Hunch, played: [Round], edit rng: Rng) -> Question {
+  require played.size >= usual_rounds
+  claim is_good_trial_pick(result, hunch, played)
 
   draw_until(short_legs, played, edit rng, question => {
     answer = hunch.answer(question) else return false
-    repeats = played[rounds_per_game..].count(round => hunch.answer(round.question) == answer)
+    repeats = played[usual_rounds..].count(round => hunch.answer(round.question) == answer)
     repeats < max_same_hunch_answers
       and main_walkers.all(walker => question.answer_of(walker) != answer)
   })
@@ -88,7 +88,7 @@ fn draw_test(hunch: Hunch, played: [Round], edit rng: Rng) -> Question {
 
 // The hunch is sure of an answer that none of the four gives, and that it has given at most once
 // since the tenth walk. The walk hasn't been asked before, and has three legs.
-pub spec fn is_good_test(question: Question, hunch: Hunch, played: [Round]) -> Bool {
+pub spec fn is_good_trial_pick(question: Question, hunch: Hunch, played: [Round]) -> Bool {
   answer = hunch.answer(question) else return false
   played.size >= 10
     and played[10..].count(round => hunch.answer(round.question) == answer) <= 1

@@ -3,7 +3,7 @@ import random
 import sha256
 import ./helpers { for_each_walk, play, telling_question }
 import ./route { FeltLeg, Route }
-import ./verdict { Verdict, judge, rounds_per_game, rounds_with_test }
+import ./verdict { Verdict, judge, usual_rounds, rounds_with_trial }
 import ./walkers { Walker, hunches }
 
 fn verdict_of(walker: MainWalker) -> Verdict {
@@ -169,7 +169,7 @@ test "there are always walks left that split all four walkers" {
     if is_gentle(walk) and answers.size == 4 { _ = found.push_unique(walk) }
   }
 
-  expect found.size > rounds_per_game
+  expect found.size > usual_rounds
 }
 
 test "six new walks set a hunch apart from the four walkers" (seed: Int, hunch: Hunch) {
@@ -199,7 +199,7 @@ test "every hunch has two walks left for each of three keys, whatever was played
   })
 
   keys = walks_by_key.count(walks => walks - short_rounds >= max_same_hunch_answers)
-  expect keys * max_same_hunch_answers >= rounds_with_test - rounds_per_game
+  expect keys * max_same_hunch_answers >= rounds_with_trial - usual_rounds
 }
 
 test "leaning on one key doesn't look like a habit after sixteen walks" {

@@ -1,7 +1,7 @@
 // The screen that gives the verdict, and the scores behind it.
 import extra/term_ui as ui
 import extra/tui { Run, Style }
-import ./verdict { Round, Trial, Verdict, judge, matches, rounds_per_game }
+import ./verdict { Round, Trial, Verdict, judge, matches, usual_rounds }
 import ./walkers { Hunch, Walker, main_walkers }
 
 const muted = Style { dim: true }
@@ -70,7 +70,7 @@ pub fn show(rounds: [Round]) {
     show_scores(rounds, trial?.hunch)
   })
 
-  if trial is some(tested) { ui.text(outcome(tested), align: :center) }
+  if trial is some(finished) { ui.text(outcome(finished), align: :center) }
   ui.text(
     "{in_words(rounds.size)} walks give a hint, not a diagnosis.",
     style: muted,
@@ -103,10 +103,10 @@ fn outcome(trial: Trial) -> Text {
   "Our hunch (last row) predicted {trial.predicted} of 6 new answers, so {ending}."
 }
 
-fn show_scores(rounds: [Round], tested: Hunch?) {
-  width = if tested is none { 25 } else { 34 }  // The longest description, and a gap.
+fn show_scores(rounds: [Round], on_trial: Hunch?) {
+  width = if on_trial is none { 25 } else { 34 }  // The longest description, and a gap.
   for walker in main_walkers { show_score(walker, rounds, width) }
-  if tested is some(hunch) { show_score(hunch, rounds, width) }
+  if on_trial is some(hunch) { show_score(hunch, rounds, width) }
 }
 
 // There's a mark for each walk, which is filled if the walker gave the player's answer.
@@ -115,7 +115,7 @@ fn show_score(walker: Walker, rounds: [Round], label_width: Size) {
   marks = rounds.map(round => round.is_predicted_by(walker))
   var runs: List<Run> = [Run { text: description(walker).pad_end(label_width) }]
   for at, is_filled in marks {
-    if at == rounds_per_game { runs.push(Run { text: "│ ", style: muted }) }
+    if at == usual_rounds { runs.push(Run { text: "│ ", style: muted }) }
     runs.push(if is_filled { Run { text: "● ", style } } else { Run { text: "· ", style: muted } })
   }
 

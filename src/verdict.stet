@@ -2,10 +2,11 @@
 import ./direction { Direction }
 import ./walkers { Hunch, MainWalker, Question, Walker, hunches, main_walkers }
 
-pub const rounds_per_game = 10
+// A game has this many rounds, unless it's stopped early or has a trial.
+pub const usual_rounds = 10
 
-// A visitor who agrees to test a hunch plays six more.
-pub const rounds_with_test = 16
+// A trial is six more walks, which a visitor may agree to, and which test a hunch.
+pub const rounds_with_trial = 16
 
 const min_matches_for_hunch = 4
 const min_matches_to_bear_out = 4
@@ -13,8 +14,8 @@ const min_matches_to_bear_out = 4
 // Someone who only guesses matches a given walker this often in under 0.5% of games. Half isn't
 // enough if the six are cut short, as the picker can let one key match a walker seven times.
 fn min_matches(rounds: [Round]) -> Size {
-  is_test_cut_short = rounds_per_game < rounds.size < rounds_with_test
-  if is_test_cut_short { rounds.size / 2 + 1 } else { max(5, rounds.size.ceil_div(2)) }
+  is_trial_cut_short = usual_rounds < rounds.size < rounds_with_trial
+  if is_trial_cut_short { rounds.size / 2 + 1 } else { max(5, rounds.size.ceil_div(2)) }
 }
 
 pub data Round { question: Question, pointed: Direction }
@@ -33,12 +34,12 @@ pub fn hunch_from(rounds: [Round]) -> Hunch? {
   claim match result {
     some(hunch) => rounds.size >= 10
       and is_first_best(rounds[..10], hunch)
-      and is_worth_testing(rounds[..10], hunch)
-    none => rounds.size < 10 or every hunch in hunches { not is_worth_testing(rounds[..10], hunch) }
+      and is_worth_a_trial(rounds[..10], hunch)
+    none => rounds.size < 10 or every hunch in hunches { not is_worth_a_trial(rounds[..10], hunch) }
   }
 
-  if rounds.size < rounds_per_game { return none }
-  first_ten = rounds[..rounds_per_game]
+  if rounds.size < usual_rounds { return none }
+  first_ten = rounds[..usual_rounds]
   best = hunches.min_by(hunch => -matches(first_ten, hunch)) else panic("there are eight")
   score = matches(first_ten, best)
   beats_the_four = main_walkers.all(walker => matches(first_ten, walker) < score)
@@ -52,7 +53,7 @@ spec fn is_first_best(rounds: [Round], hunch: Hunch) -> Bool {
   }
 }
 
-spec fn is_worth_testing(rounds: [Round], hunch: Hunch) -> Bool {
+spec fn is_worth_a_trial(rounds: [Round], hunch: Hunch) -> Bool {
   matches(rounds, hunch) >= 4
     and every walker in main_walkers { matches(rounds, walker) < matches(rounds, hunch) }
 }
@@ -62,9 +63,9 @@ pub data Trial { hunch: Hunch, predicted: Size }
 
 // Returns none unless all six have been answered.
 pub fn Trial.of(rounds: [Round]) -> Trial? {
-  if rounds.size != rounds_with_test { return none }
+  if rounds.size != rounds_with_trial { return none }
   hunch = try hunch_from(rounds)
-  Trial { hunch, predicted: matches(rounds[rounds_per_game..], hunch) }
+  Trial { hunch, predicted: matches(rounds[usual_rounds..], hunch) }
 }
 
 pub fn Trial.is_borne_out(self) -> Bool { @predicted >= min_matches_to_bear_out }

@@ -8,7 +8,7 @@ fn verdict_for(accurate: Size, underturning: Size, forgetful: Size, mirrored: Si
     rounds.grow_by(count, Round { question, pointed: question.answer_of(main_walkers[at]) })
   }
 
-  rounds.grow_to(rounds_per_game, Round { question, pointed: :ahead })
+  rounds.grow_to(usual_rounds, Round { question, pointed: :ahead })
   judge(rounds)
 }
 

@@ -81,13 +81,13 @@ test "once the six have begun, neither K alone nor an arrow cuts them short" {
 
 test "a seed repeats the six walks" {
   var visit = offered_visit()
-  _ = visit.test_hunch(:faces_first_leg, "hah-hh")
+  _ = visit.answer_trial(:faces_first_leg, "hah-hh")
   expect visit.game.rounds == rounds_of(7, "ZXZCCXCXCX", "hah-hh")
 }
 
 test "starting over forgets the hunch" {
   var visit = offered_visit()
-  _ = visit.test_hunch(:faces_first_leg, "hh")
+  _ = visit.answer_trial(:faces_first_leg, "hh")
   expect visit.press(" ").contains("Walk 13 of 16")
   for key in [escape, "y"] { _ = visit.press(key) }
   _ = visit.answer("C")

@@ -96,7 +96,7 @@ test "each hunch can be named, and is explained" {
 test "the earlier of two hunches that tie is the one that's tested" {
   var visit = ready_visit(seed: 2)
   _ = visit.answer("DZCZCAXDZC")
-  screen = visit.test_hunch(:adds_sixth, "hhhhhh")
+  screen = visit.answer_trial(:adds_sixth, "hhhhhh")
   expect scores_on(screen) == [3, 0, 0, 0, 12]
   expect screen.contains("someone who adds a sixth to each turn.")
 }
@@ -109,7 +109,7 @@ test "the six new answers decide between the hunch, a walker and no pattern" {
   )
   var visit = ready_visit(seed: 1)
   _ = visit.answer("CCZXADAACZ")
-  screen = visit.test_hunch(:feels_half, initials)
+  screen = visit.answer_trial(:feels_half, initials)
   expect (scores_on(screen)[4], scores_on(screen)[1]) == scores
   expect screen.contains(outcome) and screen.contains(words)
   var remarks = 0
@@ -120,7 +120,7 @@ test "the six new answers decide between the hunch, a walker and no pattern" {
 test "four matches of ten and then four of six are enough to name a hunch" {
   var visit = ready_visit(seed: 7)
   _ = visit.answer("XXXXXXXXXX")
-  screen = visit.test_hunch(:faces_first_leg, "hhhhaa")
+  screen = visit.answer_trial(:faces_first_leg, "hhhhaa")
   expect scores_on(screen)[4] == 8
     and screen.contains("someone who still faces the way they set off.")
 }
@@ -128,7 +128,7 @@ test "four matches of ten and then four of six are enough to name a hunch" {
 test "six right answers after the offer can make a player accurate" {
   var visit = ready_visit(seed: 2)
   _ = visit.answer("DZCZCAXDZC")
-  screen = visit.test_hunch(:adds_sixth, "aaaaaa")
+  screen = visit.answer_trial(:adds_sixth, "aaaaaa")
   expect screen.contains("You pointed home on 9 of 16 walks.")
   expect screen.contains("0 of 6 new answers, so it isn't borne out.")
   expect screen.contains("someone who navigates accurately.")

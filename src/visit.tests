@@ -59,7 +59,7 @@ pub fn Visit.answer(edit self, keys: Str) -> Text {
 }
 
 pub fn Visit.play_like(edit self, walker: MainWalker) -> Text {
-  for _ in 0..verdict.rounds_per_game {
+  for _ in 0..verdict.usual_rounds {
     question = @watch()
     _ = @press(letters[question.answer_of(walker).eighths()])
   }
@@ -68,7 +68,7 @@ pub fn Visit.play_like(edit self, walker: MainWalker) -> Text {
 }
 
 // Answers one of the six walks for each of these initials, as `answer_like` says.
-pub fn Visit.test_hunch(edit self, hunch: Hunch, initials: Str) -> Text {
+pub fn Visit.answer_trial(edit self, hunch: Hunch, initials: Str) -> Text {
   for initial in initials.chars {
     question = @watch()
     _ = @press(letters[answer_like(initial, question, hunch).eighths()])
