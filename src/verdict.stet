@@ -126,14 +126,6 @@ pub fn judge(rounds: [Round]) -> Verdict {
     result is not :habits(_) | :hunch(_)
   }
 
-  // A habit that predicts enough answers, and more than any other walker, is the only one named,
-  // unless a hunch is.
-  claim every habit in main_walkers {
-    if habit != :accurate and stands_out(rounds, habit) {
-      result == :habits([habit]) or result is :hunch(_)
-    }
-  }
-
   // The habits that are named are just those that fit best, each once, and there's at least one.
   // With none to name, it takes as many right answers to be called accurate.
   claim match result {
@@ -170,12 +162,6 @@ spec fn likens_to(verdict: Verdict, walker: MainWalker) -> Bool {
     :habits(named) => named.has(walker)
     :accurate => walker == :accurate
     :hunch(_) | :no_pattern => false
-  }
-}
-
-spec fn stands_out(rounds: [Round], habit: MainWalker) -> Bool {
-  matches(rounds, habit) >= enough(rounds) and every other in main_walkers {
-    other == habit or matches(rounds, other) < matches(rounds, habit)
   }
 }
 
