@@ -140,62 +140,6 @@ fn pick(played: [Round], edit rng: Rng) -> Question {
   picker.next_trial_question(hunch, played, edit rng)
 }
 
-pub fn Game.skip_offer(edit self) {
-  proved require @prompt is none
-
-  // It draws no walk, so later visitors get those that they would have with no offer.
-  claim identical(
-    self,
-    if old @stage == :offer { Game { ..old self, stage: :summary } } else { old self },
-  )
-
-  if @stage == :offer { @stage = :summary }
-}
-
-pub fn Game.can_stop(self) -> Bool { @stage == :resting and @rounds.size >= min_rounds_to_stop }
-
-// Skips the remaining walks, once the visitor has confirmed it.
-pub fn Game.stop(edit self) {
-  proved require @prompt == :stop
-
-  // It keeps every answer and draws no walk, so later visitors get those that they would have if
-  // this one had started over.
-  claim identical(self, Game { ..old self, stage: :summary, prompt: none })
-
-  @prompt = none
-  @stage = :summary
-}
-
-// The summary and the maps after it form a ring of pages.
-pub fn Game.turn_page(edit self, step: Int) {
-  proved require @prompt is none
-
-  // It neither leaves those pages, nor does anything before them.
-  claim if old @stage is :summary | :reviewing(_) {
-    @stage is :summary | :reviewing(_)
-  } else {
-    @stage == old @stage
-  }
-
-  // Paging on from the summary passes the map of each answered walk in turn, and then comes back.
-  claim if step == 1 {
-    match old @stage {
-      :summary => @stage == :reviewing(0)
-      :reviewing(at) => @stage == if at + 1 < @rounds.size { :reviewing(at + 1) } else { :summary }
-      else => true
-    }
-  }
-
-  page = match @stage {
-    :summary => 0
-    :reviewing(round) => round + 1
-    else => return
-  }
-
-  next = (page + step).floor_mod(@rounds.size + 1)
-  @stage = if next == 0 { :summary } else { :reviewing(next - 1) }
-}
-
 pub fn Game.show_next_cue(edit self) {
   proved require @prompt is none
   claim if old @stage is :watching(_, _) {
@@ -274,6 +218,49 @@ pub fn Game.total_rounds(self) -> Size {
   if begun > usual_rounds { rounds_with_trial } else { usual_rounds }
 }
 
+pub fn Game.skip_offer(edit self) {
+  proved require @prompt is none
+
+  // It draws no walk, so later visitors get those that they would have with no offer.
+  claim identical(
+    self,
+    if old @stage == :offer { Game { ..old self, stage: :summary } } else { old self },
+  )
+
+  if @stage == :offer { @stage = :summary }
+}
+
+// The summary and the maps after it form a ring of pages.
+pub fn Game.turn_page(edit self, step: Int) {
+  proved require @prompt is none
+
+  // It neither leaves those pages, nor does anything before them.
+  claim if old @stage is :summary | :reviewing(_) {
+    @stage is :summary | :reviewing(_)
+  } else {
+    @stage == old @stage
+  }
+
+  // Paging on from the summary passes the map of each answered walk in turn, and then comes back.
+  claim if step == 1 {
+    match old @stage {
+      :summary => @stage == :reviewing(0)
+      :reviewing(at) => @stage == if at + 1 < @rounds.size { :reviewing(at + 1) } else { :summary }
+      else => true
+    }
+  }
+
+  page = match @stage {
+    :summary => 0
+    :reviewing(round) => round + 1
+    else => return
+  }
+
+  next = (page + step).floor_mod(@rounds.size + 1)
+  @stage = if next == 0 { :summary } else { :reviewing(next - 1) }
+}
+
+// Brings up a prompt, which `go_back`, `stop` or `start_over` takes down.
 pub fn Game.ask(edit self, prompt: Prompt) {
   proved require @stage != :welcome and @prompt is none
   proved require prompt != :stop or @can_stop()
@@ -308,6 +295,20 @@ pub fn Game.press_command_key(edit self, key: CommandKey, now: Duration) -> Bool
 
 // When this key last went back from a prompt, or repeated after doing so.
 spec fn Game.last_seen(self, key: CommandKey) -> Duration? { @held.commands[Int(key)]?.time }
+
+pub fn Game.can_stop(self) -> Bool { @stage == :resting and @rounds.size >= min_rounds_to_stop }
+
+// Skips the remaining walks, once the visitor has confirmed it.
+pub fn Game.stop(edit self) {
+  proved require @prompt == :stop
+
+  // It keeps every answer and draws no walk, so later visitors get those that they would have if
+  // this one had started over.
+  claim identical(self, Game { ..old self, stage: :summary, prompt: none })
+
+  @prompt = none
+  @stage = :summary
+}
 
 // Forgets this visitor. The next one gets different walks.
 pub fn Game.start_over(edit self) {
