@@ -1,8 +1,27 @@
 // The verdict that a whole game leads to: after ten walks, after sixteen, and after an early stop.
 import ./direction { Direction }
 import ./verdict
-import ./visit { left_arrow, letters, marks_on, offered_visit, ready_visit, scores_on }
+import ./visit {
+  Visit, left_arrow, letters, marks_on, offered_visit, ready_visit, scores_on, words_on,
+}
 import ./walkers { Walker }
+
+test "README.md's example leads to the summary that it shows" {
+  var visit = Visit.new(seed: 7)
+  expect words_on(visit.answer("CQADEZCQEZD")) == [
+    "Point the Way Home",
+    "You pointed home on 0 of 10 walks.",
+    "You point like someone who confuses left and right.",
+    "The walk keeps its shape, but is flipped as if in a mirror.",
+    "Your answers matched an imaginary walker who…",
+    "navigates accurately · · · · · · · · · · 0",
+    "underestimates turns · · · · · · · · · · 0",
+    "forgets early legs · · · · · · · · · · 0",
+    "confuses left and right ● ● ● ● ● ● ● ● ● ● 10",
+    "Ten walks give a hint, not a diagnosis.",
+    "Space: see your routes Esc: next visitor",
+  ]
+}
 
 test "the summary names the player's habit" {
   (walker, words) = each(
