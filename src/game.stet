@@ -345,6 +345,7 @@ pub proof fn trial_keeps_its_hunch(game: Game, hunch: Hunch, at: Size) {
   require 10 <= at < game.rounds.size and hunch_from(game.rounds[..10]) == hunch
   claim picker.is_good_trial_pick(game.rounds[at].question, hunch, game.rounds[..at])
 
+  // The answers since the tenth make no difference to the hunch.
   prove hunch_from(game.rounds[..at]) == hunch
 }
 
