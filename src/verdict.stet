@@ -137,6 +137,12 @@ pub fn judge(rounds: [Round]) -> Verdict {
     :no_pattern => every walker in main_walkers { matches(rounds, walker) < enough(rounds) }
   }
 
+  // No hunch can beat ten right answers.
+  prove if rounds.size >= 10
+      and every round in rounds { round.pointed == round.question.right_answer } {
+    matches(rounds[..10], :accurate) == 10
+  }
+
   if Trial.of(rounds) is some(trial) and trial.is_borne_out() { return :hunch(trial.hunch) }
   named = main_walkers.filter(walker => is_named(rounds, walker))
   if not named.is_empty() { return :habits(named) }

@@ -64,34 +64,27 @@ pub fn felt_route(legs: [Leg], turn_factor: F64) -> Route {
 pub type Question {
   pub readonly walk: Walk,
   pub readonly right_answer: Direction,
-  underturning: Direction,
-  forgetful: Direction,
-  mirrored: Direction,
+  answers: [Direction; 4],  // in the order of `main_walkers`
 }
+  claim @answers[0] == @right_answer
   claim home.is_clearly_toward(@walk, @right_answer)
 
 // Returns none if the walk has no clear answer, for the real route or for an imagined one.
 pub fn Question.of(walk: Walk) -> Question? {
   claim if result is some(question) { question.walk == walk }
 
-  Question {
-    walk,
-    right_answer: try home.direction_after(walk),
-    underturning: try Walker.underturning.imagine(walk).way_home(),
-    forgetful: try Walker.forgetful.imagine(walk).way_home(),
-    mirrored: try Walker.mirrored.imagine(walk).way_home(),
-  }
+  right_answer = try home.direction_after(walk)
+  answers = [
+    right_answer,
+    try Walker.underturning.imagine(walk).way_home(),
+    try Walker.forgetful.imagine(walk).way_home(),
+    try Walker.mirrored.imagine(walk).way_home(),
+  ]
+
+  Question { walk, right_answer, answers }
 }
 
-pub fn Question.answer_of(self, walker: MainWalker) -> Direction {
-  match walker {
-    :accurate => @right_answer
-    :underturning => @underturning
-    :forgetful => @forgetful
-    :mirrored => @mirrored
-    else => panic("a hunch isn't a main walker")
-  }
-}
+pub fn Question.answer_of(self, walker: MainWalker) -> Direction { @answers[Int(walker)] }
 
 // Returns none if this walker would be unsure, which only a hunch can be.
 pub fn Walker.answer(self, question: Question) -> Direction? {
